@@ -1,0 +1,29 @@
+# Notes
+
+## Open questions
+SPEC.md is silent on these. Each has the answer that the program gives today.
+
+- **Does the list stop at the first print that doesn't fit?** No. That print is left out, and the
+  ones below it are still tried. A photographer who would rather save the length can preview first.
+- **Is there an allowance for each paper type?** No, there's one, and a millimeter costs the same on
+  every roll, whatever its width. So an allowance doesn't promise any one type of paper.
+- **What is the reserve?** All the paper on the rolls that isn't in someone's allowance. Shares and
+  extra length come out of it too, so curators have to leave enough for reprints.
+- **Who pays for a row that the photographer spoiled,** as with a bad file? The charge stands, and
+  nothing is reprinted unless they order it again.
+- **What if the reserve or the rolls can't cover a reprint?** The row is recorded as spoiled, and its
+  reprint waits for paper.
+- **Do the blade or the printer need room?** None is added. Prints touch, and a roll's width and
+  length are what can be printed on.
+
+## Rules that must always hold
+1. No print overlaps another, or runs off the side or the end of its roll.
+2. Each print comes out at the size, with the border and on the paper that I asked for.
+3. I'm charged exactly the length of the layout that I get, once, and never more than I have left.
+4. A reprint that the print shop caused comes out of the reserve, and never out of my allowance.
+5. A print that I ranked lower never pushes out one that I ranked higher.
+6. No paper appears or vanishes: what's on the rolls is the reserve plus what's left of everyone's
+   allowances.
+7. Only I spend my allowance, only a curator changes it, and no other photographer sees my orders.
+
+## Other rules
