@@ -1,0 +1,16 @@
+// Paper types, and lengths on paper. Every length is in whole millimeters.
+import unicode
+
+// The upper limits are far past any real printer: 100 m for a side, and 10 km for a roll.
+pub type Side = Int where 1 <= it <= 100_000
+pub type RollLength = Int where 1 <= it <= 10_000_000
+
+// A paper type as someone typed it.
+pub type PaperName = Text
+  where it.size <= 80 and not unicode.trim(it).is_empty(), "must have 1 to 80 bytes"
+
+// The one spelling that's stored and compared, so that "Baryté " and "baryté" are the same paper.
+pub fn paper_type(name: PaperName) -> Text { unicode.name_key(name) }
+
+expect paper_type(" BARYTE\u{301} ") == paper_type("baryté")
+expect paper_type("matte") != paper_type("gloss")

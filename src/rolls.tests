@@ -1,0 +1,24 @@
+import server/scenarios
+import ./scenes { log_in, sign_up, with_server }
+
+with scenarios
+
+test "a curator adds a roll, and a photographer can't" {
+  with_server(() => {
+    added = log_in("director").add_roll(" Matte", 610, 30_000)
+    expect added.status() == 201 and added.text_at("paper") == "matte"
+
+    awa = sign_up("awa")
+    expect awa.add_roll("matte", 610, 30_000).status() == 403
+    expect awa.client.get("/rolls").json_at("items") == "[{added.body}]"
+  })
+}
+
+test "a roll needs a paper type, a width and a length" {
+  with_server(() => {
+    director = log_in("director")
+    expect director.add_roll(" ", 610, 30_000).status() == 400
+    expect director.add_roll("matte", 0, 30_000).status() == 400
+    expect director.add_roll("matte", 610, -1).status() == 400
+  })
+}

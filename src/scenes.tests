@@ -1,0 +1,24 @@
+// Helpers for the tests that run the real server on a simulated network, disk and clock.
+import json
+import server/scenarios { Reply, TestClient, anonymous, as_user }
+import ./main
+
+pub fn with_server(scene: fn()) {
+  director = ["DIRECTOR_NAME=director", "DIRECTOR_PASSWORD=director password"]
+  scenarios.run(main.main, settings: director, scene)
+}
+
+pub data Person { id: Text, client: TestClient }
+
+fn enter(path: Str, name: Str) -> Person {
+  reply = anonymous().post(path, "name={name}&password={name}+password", :form)
+  Person { id: reply.text_at("id"), client: as_user(name).with_login(reply) }
+}
+
+pub fn sign_up(name: Str) -> Person { enter("/join", name) }
+pub fn log_in(name: Str) -> Person { enter("/login", name) }
+
+pub fn Person.add_roll(self, paper: Str, width_mm: Int, length_mm: Int) -> Reply {
+  roll = json.object().put("paper", paper).put("width_mm", width_mm).put("length_mm", length_mm)
+  @client.post("/rolls", roll.finish())
+}
