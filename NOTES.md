@@ -27,3 +27,7 @@ SPEC.md is silent on these. Each has the answer that the program gives today.
 7. Only I spend my allowance, only a curator changes it, and no other photographer sees my orders.
 
 ## Other rules
+- A curator can give any role up to curator, to someone below them. Only a director can dismiss a
+  curator.
+- An account is never deleted.
+- Paper types are the same if they differ only in case or in spaces at either end.

@@ -2,17 +2,17 @@
 import server/access_test { Customer }
 import server/request_search
 import server/scenarios
-import ./scenes { log_in, sign_up, with_server }
+import ./scenes { signed_in, sign_up, with_server }
 
 with scenarios
 
 fn set_up_photographer(name: Str) -> Customer {
-  (photographer, spare, director) = (sign_up(name), log_in(name).client, log_in("director"))
+  (photographer, spare, director) = (sign_up(name), signed_in(name).client, signed_in("director"))
   _ = director.add_roll("matte", 610, 2_000)
   Customer {
     people: [photographer.client],
     staff: [director.client],
-    staff_only: ["POST /rolls"],
+    staff_only: ["POST /rolls", "/members/*"],
     leavers: [(spare, spare.new_request("POST", "/logout", ""))],
   }
 }

@@ -33,7 +33,7 @@ data NewRoll is Json { paper: PaperName, width_mm: Side, length_mm: RollLength }
 
 fn add(curator: Curator, request: Request, new: NewRoll) -> Response {
   roll = Roll { paper: paper_type(new.paper), width_mm: new.width_mm, length_mm: new.length_mm }
-  database.write(request, curator.caller, (state, tx) => {
+  database.write(request, curator, (state, tx) => {
     if state.rolls.size() >= max_rolls {
       fail error.conflict("the festival can have {max_rolls} rolls", code: "too_many_rolls")
     }

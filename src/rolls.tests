@@ -1,11 +1,11 @@
 import server/scenarios
-import ./scenes { log_in, sign_up, with_server }
+import ./scenes { signed_in, sign_up, with_server }
 
 with scenarios
 
 test "a curator adds a roll, and a photographer can't" {
   with_server(() => {
-    added = log_in("director").add_roll(" Matte", 610, 30_000)
+    added = signed_in("director").add_roll(" Matte", 610, 30_000)
     expect added.status() == 201 and added.text_at("paper") == "matte"
 
     awa = sign_up("awa")
@@ -16,7 +16,7 @@ test "a curator adds a roll, and a photographer can't" {
 
 test "a roll needs a paper type, a width and a length" {
   with_server(() => {
-    director = log_in("director")
+    director = signed_in("director")
     expect director.add_roll(" ", 610, 30_000).status() == 400
     expect director.add_roll("matte", 0, 30_000).status() == 400
     expect director.add_roll("matte", 610, -1).status() == 400

@@ -16,9 +16,20 @@ fn enter(path: Str, name: Str) -> Person {
 }
 
 pub fn sign_up(name: Str) -> Person { enter("/join", name) }
-pub fn log_in(name: Str) -> Person { enter("/login", name) }
+pub fn signed_in(name: Str) -> Person { enter("/login", name) }
 
 pub fn Person.add_roll(self, paper: Str, width_mm: Int, length_mm: Int) -> Reply {
   roll = json.object().put("paper", paper).put("width_mm", width_mm).put("length_mm", length_mm)
   @client.post("/rolls", roll.finish())
+}
+
+pub fn Person.set_role(self, member: Person, role: Str) -> Reply {
+  @client.put("/members/{member.id}/role", json.object().put("role", role).finish())
+}
+
+// Signs someone up, and has the director give them a role.
+pub fn hire(name: Str, role: Str) -> Person {
+  person = sign_up(name)
+  expect signed_in("director").set_role(person, role).status() == 200
+  person
 }

@@ -1,0 +1,30 @@
+import server/scenarios
+import ./scenes { hire, signed_in, sign_up, with_server }
+
+with scenarios
+
+test "a curator finds a member and makes them the printer" {
+  with_server(() => {
+    (curator, moussa) = (hire("kadi", "curator"), sign_up("moussa"))
+    expect curator.set_role(moussa, "printer").text_at("role") == "printer"
+
+    first = curator.client.get("/members?limit=2")
+    rest = curator.client.get("/members?from={first.text_at("next")}")
+    expect first.int_at("items.size") == 2 and rest.int_at("items.size") == 1
+    expect rest.text_at("items.0.id") == moussa.id and rest.text_at("items.0.role") == "printer"
+  })
+}
+
+test "nobody raises their own role, and only the director dismisses a curator" {
+  with_server(() => {
+    (kadi, sira, printer) =
+      (hire("kadi", "curator"), hire("sira", "curator"), hire("mo", "printer"))
+    expect printer.set_role(printer, "curator").status() == 403
+    expect kadi.set_role(kadi, "director").status() == 403
+    expect kadi.set_role(printer, "director").status() == 403
+    expect kadi.set_role(sira, "photographer").status() == 403
+
+    expect signed_in("director").set_role(sira, "photographer").status() == 200
+    expect sira.add_roll("matte", 610, 1_000).status() == 403
+  })
+}
