@@ -31,3 +31,5 @@ SPEC.md is silent on these. Each has the answer that the program gives today.
   curator.
 - An account is never deleted.
 - Paper types are the same if they differ only in case or in spaces at either end.
+- A member's first grant is their share, and makes them an exhibitor. A grant is refused if the
+  reserve can't cover it. A negative grant corrects a mistake, and can only take back what's unspent.

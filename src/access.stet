@@ -1,5 +1,7 @@
 // Who may do what.
+import error
 import server/http
+import server/verbs
 
 // A role includes the ones above it in this table. Ranks are stored, so they mustn't change. The
 // director is the first account, and is a curator who can also dismiss curators.
@@ -14,5 +16,16 @@ pub fn role_of_rank(rank: Int) -> Role {
   Role.all.first_where(role => role.rank == rank) else panic("every stored rank is a Role's")
 }
 
-// A handler that takes this refuses everyone of a lower role.
+// A handler that takes one of these refuses everyone of a lower role.
+pub type Printer = verbs.HasRole<Text, 1>
 pub type Curator = http.Staff<Text>
+
+claim Role.printer.rank == 1
+
+// The printer and the curators serve every exhibitor, and so see everyone's records.
+pub fn sees_everyone(caller: http.SignedIn<Text>) -> Bool { caller.role >= Role.printer.rank }
+
+// Someone else's records get 404, as if they didn't exist.
+pub fn check_may_see(caller: http.SignedIn<Text>, exhibitor: Str) {
+  if caller.id != exhibitor and not sees_everyone(caller) { fail error.not_found() }
+}

@@ -9,10 +9,13 @@ with scenarios
 fn set_up_photographer(name: Str) -> Customer {
   (photographer, spare, director) = (sign_up(name), signed_in(name).client, signed_in("director"))
   _ = director.add_roll("matte", 610, 2_000)
+  _ = director.grant(photographer, 1_000)
   Customer {
     people: [photographer.client],
     staff: [director.client],
-    staff_only: ["POST /rolls", "/members/*"],
+    staff_only: [
+      "POST /rolls", "/members/*", "GET /reserve", "GET /exhibitors", "POST /exhibitors/*",
+    ],
     leavers: [(spare, spare.new_request("POST", "/logout", ""))],
   }
 }

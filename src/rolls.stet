@@ -40,6 +40,7 @@ fn add(curator: Curator, request: Request, new: NewRoll) -> Response {
 
     id = tx.new_id()
     state.rolls.insert(id, roll)
+    state.reserve_mm += roll.length_mm
     Created(view(id, roll)).respond()
   })
 }

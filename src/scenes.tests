@@ -33,3 +33,11 @@ pub fn hire(name: Str, role: Str) -> Person {
   expect signed_in("director").set_role(person, role).status() == 200
   person
 }
+
+pub fn Person.grant(self, exhibitor: Person, length_mm: Int) -> Reply {
+  grant = json.object().put("length_mm", length_mm)
+  @client.post("/exhibitors/{exhibitor.id}/grants", grant.finish())
+}
+
+pub fn Person.left_mm(self) -> Int { @client.get("/exhibitors/{@id}").int_at("left_mm") }
+pub fn Person.reserve_mm(self) -> Int { @client.get("/reserve").int_at("reserve_mm") }

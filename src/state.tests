@@ -1,0 +1,60 @@
+// These tests break each rule in `State.rules` on purpose. The routes never do, so nothing else
+// would notice if a rule were weakened or removed.
+
+// One roll, and an exhibitor who has a share of it.
+fn festival() -> State {
+  var state = State { reserve_mm: 600 }
+  state.rolls.put("roll", Roll { paper: "matte", width_mm: 610, length_mm: 1_000 })
+  state.allowances.put("awa", Allowance { granted_mm: 400 })
+  state.grants.put(("awa", "1"), Grant {
+    length_mm: 400,
+    note: "",
+    curator: "",
+    at: Moment.epoch(),
+  })
+
+  state
+}
+
+// Returns the name of the first rule that the edit breaks.
+fn broken_by(user_id: Str, role: Role, make_edit: fn(edit State)) -> Text? {
+  before = festival()
+  var after = copy before, tx = saved_state.fake_tx(user_id, Moment.epoch(), role.rank)
+  make_edit(edit after)
+  saved_state.run_rules(before, after, edit tx)
+  tx.broken_rule.map(broken => "{broken.text()}")
+}
+
+fn grant(edit state: State, length_mm: Int) {
+  _ = state.allowances.update("awa", allowance => { allowance.granted_mm += length_mm })
+  state.reserve_mm -= length_mm
+}
+
+fn add_roll(edit state: State) {
+  state.rolls.put("new", Roll { paper: "gloss", width_mm: 610, length_mm: 50 })
+  state.reserve_mm += 50
+}
+
+test "no paper appears or vanishes" {
+  rule = "no paper appears or vanishes"
+  expect broken_by("kadi", :curator, state => state.reserve_mm += 1) == rule
+  expect broken_by("kadi", :curator, state => state.allowances.remove("awa")) == rule
+}
+
+test "the reserve is never overspent" {
+  expect broken_by("kadi", :curator, state => grant(edit state, 600)) is none
+  expect broken_by("kadi", :curator, state => grant(edit state, 601))
+    == "the reserve is never overspent"
+}
+
+test "a grant is final" {
+  expect broken_by("kadi", :curator, state => state.grants.remove(("awa", "1")))
+    == "a grant is final"
+}
+
+test "only a curator adds a roll or changes what's granted" {
+  expect broken_by("kadi", :curator, add_roll) is none
+  expect broken_by("moussa", :printer, add_roll) == "only a curator adds a roll"
+  expect broken_by("moussa", :printer, state => grant(edit state, -1))
+    == "only a curator changes what's granted"
+}
