@@ -1,9 +1,15 @@
-// Paper types, and lengths on paper. Every length is in whole millimeters.
+// Paper types and rolls. Every length is in whole millimeters.
 import unicode
 
 // The upper limits are far past any real printer: 100 m for a side, and 10 km for a roll.
 pub type Side = Int where 1 <= it <= 100_000
 pub type RollLength = Int where 1 <= it <= 10_000_000
+
+// Rows are cut from the start of a roll, so the next one begins at `used_mm`.
+pub data Roll { paper: Text, width_mm: Side, length_mm: Int, used_mm: Int = 0 }
+  where 0 <= used_mm <= length_mm
+
+pub fn Roll.left_mm(self) -> Int { @length_mm - @used_mm }
 
 // A paper type as someone typed it.
 pub type PaperName = Text

@@ -4,8 +4,8 @@ import json { Json }
 import server/http { Created, Reply, Request, Response, SignedIn }
 import server/verbs { Verbs }
 import ./access { Curator }
-import ./paper { PaperName, RollLength, Side, paper_type }
-import ./state { Roll, database }
+import ./paper { PaperName, Roll, RollLength, Side, paper_type }
+import ./state { database }
 
 const max_rolls = 1_000
 
@@ -14,10 +14,11 @@ pub fn add_routes(edit router: http.Router<Text>) {
   router.write("POST /rolls", add)
 }
 
-data RollView is Json { id: Text, paper: Text, width_mm: Int, length_mm: Int }
+data RollView is Json { id: Text, paper: Text, width_mm: Int, length_mm: Int, left_mm: Int }
 
 fn view(id: Str, roll: Roll) -> RollView {
-  RollView { id, paper: roll.paper, width_mm: roll.width_mm, length_mm: roll.length_mm }
+  Roll { paper, width_mm, length_mm, .. } = roll
+  RollView { id, paper, width_mm, length_mm, left_mm: roll.left_mm() }
 }
 
 data RollList is Json { items: List<RollView> }

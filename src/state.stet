@@ -2,11 +2,9 @@
 import server/saved_state { Tx }
 import server/store
 import ./access { Role }
-import ./paper { RollLength, Side }
+import ./paper { Roll }
 
 pub type Note = Text where it.size <= 1_000
-
-pub data Roll { paper: Text, width_mm: Side, length_mm: RollLength }
 
 // A member who has one of these is an exhibitor.
 pub data Allowance { granted_mm: Int = 0, charged_mm: Int = 0 } where 0 <= charged_mm <= granted_mm
@@ -36,7 +34,7 @@ pub State is saved_state.Stored {
     // A new table won't compile until it's listed here.
     State { rolls, allowances, grants, reserve_mm } = after
 
-    stocked = rolls.total_change(before.rolls, roll => roll.length_mm)
+    stocked = rolls.total_change(before.rolls, roll => roll.left_mm())
     promised = allowances.total_change(before.allowances, allowance => allowance.left_mm())
     reserved = i128(reserve_mm) - i128(before.reserve_mm)
     paper_adds_up = tx.keeps_rule("no paper appears or vanishes", stocked == promised + reserved)

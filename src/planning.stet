@@ -1,0 +1,114 @@
+// Decides which prints of a ranked list to accept, and lays them out.
+import ./packing { Packing, Piece, Shelf, Stock }
+import ./paper { Roll }
+import ./strips { Print, Strip }
+
+pub type Reason = over_allowance | too_wide | out_of_paper | unknown_paper
+pub data LeftOut { print: Print, reason: Reason }
+
+pub data PlannedRow { roll: Text, strip: Strip }
+pub data Layout { rows: List<PlannedRow>, left_out: List<LeftOut> }
+
+pub fn Layout.length_mm(self) -> Int { @rows.sum(row => row.strip.length_mm) }
+
+// Goes down the list, and accepts each print that fits along with those that are accepted already.
+// An accepted print may move, but is never dropped. `rolls` has each roll with its id.
+pub fn plan(prints: [Print], rolls: [(Text, Roll)], budget_mm: Int) -> Layout {
+  require budget_mm >= 0
+
+  // Whatever the packing proposes, each print in the layout is one of the list's, unchanged.
+  claim every row in result.rows {
+    every placed in row.strip.placements { prints.has(placed.print) }
+  }
+
+  var draft = Draft(prints, rolls, budget_mm)
+  for at, print in prints { draft.offer(at, print) }
+
+  var rows = List<PlannedRow>()
+  for (roll, shelf) in draft.shelves() {
+    rows.push(PlannedRow { roll: rolls[roll].0, strip: strip_of(shelf, prints) })
+  }
+
+  left_out = draft.refused.map(at => {
+    LeftOut { print: prints[at], reason: draft.reason(at, prints[at], rolls) }
+  })
+
+  Layout { rows, left_out }
+}
+
+fn strip_of(shelf: Shelf, prints: [Print]) -> Strip {
+  claim every placed in result.placements { prints.has(placed.print) }
+
+  var strip = Strip()
+  for spot in shelf.spots { strip.add(prints[spot.piece.id], spot.is_turned) }
+  strip
+}
+
+fn piece_of(at: Int, print: Print) -> Piece {
+  Piece { id: at, width_mm: print.across_mm(false), height_mm: print.along_mm(false) }
+}
+
+// A layout in the making. Prints and rolls are known by their positions in `plan`'s lists.
+type Draft { by_paper: Map<Text, Packing>, left_mm: Int, refused: List<Int> = [] }
+
+fn Draft.new(prints: [Print], rolls: [(Text, Roll)], budget_mm: Int) -> Draft {
+  var by_paper = Map<Text, Packing>()
+  for print in prints {
+    if not by_paper.has(print.paper) {
+      by_paper[print.paper] = Packing(stock_of(print.paper, rolls))
+    }
+  }
+
+  Draft { by_paper, left_mm: budget_mm }
+}
+
+fn stock_of(paper: Str, rolls: [(Text, Roll)]) -> List<Stock> {
+  var stock = List<Stock>()
+  for id, (_, roll) in rolls {
+    if roll.paper == paper and roll.left_mm() > 0 {
+      stock.push(Stock { id, width_mm: roll.width_mm, left_mm: roll.left_mm() })
+    }
+  }
+
+  stock
+}
+
+fn Draft.packing(self, print: Print) -> edit Packing {
+  @by_paper.get(print.paper) else panic("each paper in the list has a packing")
+}
+
+fn Draft.offer(edit self, at: Int, print: Print) {
+  if not @add_in_place(at, print) { @refused.push(at) }
+}
+
+// Returns false if the print can't be added without moving the others.
+fn Draft.add_in_place(edit self, at: Int, print: Print) -> Bool {
+  addition = @packing(print).cheapest_addition(piece_of(at, print)) else return false
+  if addition.extra_mm > @left_mm { return false }
+  @left_mm -= addition.extra_mm
+  @packing(print).add(addition)
+  true
+}
+
+fn Draft.reason(self, at: Int, print: Print, rolls: [(Text, Roll)]) -> Reason {
+  narrow_side = min(print.across_mm(false), print.across_mm(true))
+  widest = rolls
+      .filter_map(((_, roll)) => if roll.paper == print.paper { roll.width_mm } else { none })
+      .max()
+    else return :unknown_paper
+  if narrow_side > widest { return :too_wide }
+  has_room = @packing(print).cheapest_addition(piece_of(at, print)) is not none
+  if has_room { :over_allowance } else { :out_of_paper }
+}
+
+// Returns the finished rows, each with its roll.
+fn Draft.shelves(self) -> List<(Int, Shelf)> {
+  var shelves = List<(Int, Shelf)>()
+  for _, packing in @by_paper {
+    var finished = copy packing
+    finished.spare_wide_rolls()
+    for shelf in finished.shelves { shelves.push((finished.rolls[shelf.roll].id, shelf)) }
+  }
+
+  shelves
+}

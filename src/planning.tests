@@ -1,0 +1,119 @@
+import ./paper { Side }
+
+fn roll(paper: Str, width_mm: Side, length_mm: Side) -> Roll { Roll { paper, width_mm, length_mm } }
+
+fn with_ids(rolls: [Roll]) -> List<(Text, Roll)> {
+  List.filled_by(rolls.size, at => ("roll {at}", rolls[at]))
+}
+
+// Each is a paper, a width and a height, with no border.
+fn ranked(sizes: [(Str, Side, Side)]) -> List<Print> {
+  List.filled_by(sizes.size, at => {
+    (paper, width_mm, height_mm) = sizes[at]
+    Print { rank: at + 1, title: "", paper, width_mm, height_mm, border_mm: 0 }
+  })
+}
+
+fn Layout.accepted(self) -> List<Int> {
+  @rows.flat_map(row => row.strip.placements.map(placed => placed.print.rank)).sorted()
+}
+
+fn Layout.reasons(self) -> List<Reason> { @left_out.map(left_out => left_out.reason) }
+
+test "an allowance of exactly the length is enough" {
+  (prints, rolls) = (ranked([("matte", 500, 400)]), with_ids([roll("matte", 610, 5_000)]))
+  expect plan(prints, rolls, 400).accepted() == [1]
+  expect plan(prints, rolls, 399).reasons() == [:over_allowance]
+}
+
+test "a print that's over the allowance is skipped, and smaller ones below it are still taken" {
+  prints =
+    ranked([("matte", 400, 400), ("matte", 600, 600), ("matte", 200, 400), ("matte", 50, 50)])
+  layout = plan(prints, with_ids([roll("matte", 610, 5_000)]), 450)
+  expect layout.accepted() == [1, 3, 4] and layout.length_mm() == 450
+}
+
+test "one allowance covers every paper, and papers never share a row" {
+  rolls = with_ids([roll("matte", 610, 5_000), roll("gloss", 610, 5_000)])
+  prints = ranked([("gloss", 100, 100), ("matte", 100, 100)])
+  expect plan(prints, rolls, 200).rows.map(row => row.roll) == ["roll 1", "roll 0"]
+  expect plan(prints, rolls, 199).accepted() == [1]
+}
+
+test "each print that's left out has its reason" {
+  rolls = with_ids([roll("matte", 610, 500), Roll { ..roll("gloss", 610, 500), used_mm: 500 }])
+  prints = ranked([("silk", 1, 1), ("matte", 611, 611), ("matte", 600, 501), ("gloss", 1, 1)])
+  expect plan(prints, rolls, 5_000).reasons()
+    == [:unknown_paper, :too_wide, :out_of_paper, :out_of_paper]
+}
+
+test "nothing is accepted from no list, no rolls or no allowance" {
+  (prints, rolls) = (ranked([("matte", 1, 1)]), with_ids([roll("matte", 610, 500)]))
+  expect plan([], rolls, 9).rows.is_empty() and plan(prints, [], 9).rows.is_empty()
+  expect plan(prints, rolls, 0).rows.is_empty()
+}
+
+// Small numbers, so that ties and exact fits are common.
+type Kind = matte | gloss
+type Small = Int where 1 <= it <= 12
+type Thin = Int where 0 <= it <= 1
+type Short = Int where 1 <= it <= 60
+data AnyPrint { kind: Kind, width: Small, height: Small, border: Thin }
+data AnyRoll { kind: Kind, width: Small, length: Short }
+
+data Job { wanted: List<AnyPrint>, stock: List<AnyRoll>, budget: Short }
+  where wanted.size <= 30 and stock.size <= 6
+
+fn Job.prints(self) -> List<Print> {
+  List.filled_by(@wanted.size, at => {
+    AnyPrint { kind, width, height, border } = @wanted[at]
+    Print {
+      rank: at + 1,
+      title: "",
+      paper: kind.name,
+      width_mm: width,
+      height_mm: height,
+      border_mm: border,
+    }
+  })
+}
+
+fn Job.rolls(self) -> List<(Text, Roll)> {
+  with_ids(
+    @stock.map(each_roll => roll(each_roll.kind.name, each_roll.width + 4, each_roll.length))
+  )
+}
+
+test "a layout fits its rolls and its allowance, and accounts for each print once" (job: Job) {
+  layout = plan(job.prints(), job.rolls(), job.budget)
+  expect layout.length_mm() <= job.budget
+
+  for (id, stocked) in job.rolls() {
+    strips = layout.rows.filter(row => row.roll == id).map(row => row.strip)
+    expect strips.sum(strip => strip.length_mm) <= stocked.length_mm
+    for strip in strips {
+      expect 0 < strip.width_mm <= stocked.width_mm
+      expect strip.placements.all(placed => placed.print.paper == stocked.paper)
+    }
+  }
+
+  ranks = layout.accepted() + layout.left_out.map(left_out => left_out.print.rank)
+  expect ranks.sorted() == job.prints().map(print => print.rank)
+}
+
+test "a lower print never pushes out a higher one" (job: Job) {
+  var before = List<Int>()
+  for count in 0..=job.wanted.size {
+    accepted = plan(job.prints()[..count], job.rolls(), job.budget).accepted()
+    expect before.all(rank => accepted.has(rank))
+    before = accepted
+  }
+}
+
+test "what's left of the allowance never covers a print that's said to be over it" (job: Job) {
+  layout = plan(job.prints(), job.rolls(), job.budget)
+  for LeftOut { print, reason } in layout.left_out {
+    longest = max(print.width_mm, print.height_mm) + 2 * print.border_mm
+    if reason is :over_allowance { expect longest > job.budget - layout.length_mm() }
+  }
+}
