@@ -33,3 +33,5 @@ SPEC.md is silent on these. Each has the answer that the program gives today.
 - Paper types are the same if they differ only in case or in spaces at either end.
 - A member's first grant is their share, and makes them an exhibitor. A grant is refused if the
   reserve can't cover it. A negative grant corrects a mistake, and can only take back what's unspent.
+- An order is final, and takes its paper at once. If no print is accepted, no order is saved.
+- A row goes on the narrowest roll that holds it, and of those on the one that's nearest its end.

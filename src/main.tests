@@ -10,6 +10,8 @@ fn set_up_photographer(name: Str) -> Customer {
   (photographer, spare, director) = (sign_up(name), signed_in(name).client, signed_in("director"))
   _ = director.add_roll("matte", 610, 2_000)
   _ = director.grant(photographer, 1_000)
+  print = `{"title":"Dawn","paper":"matte","width_mm":200,"height_mm":300,"border_mm":5}`
+  _ = photographer.client.post("/orders", "\{\"prints\":[{print.replace("Dawn", name)}]}")
   Customer {
     people: [photographer.client],
     staff: [director.client],

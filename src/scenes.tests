@@ -1,5 +1,5 @@
 // Helpers for the tests that run the real server on a simulated network, disk and clock.
-import json
+import json { Json }
 import server/scenarios { Reply, TestClient, anonymous, as_user }
 import ./main
 
@@ -41,3 +41,20 @@ pub fn Person.grant(self, exhibitor: Person, length_mm: Int) -> Reply {
 
 pub fn Person.left_mm(self) -> Int { @client.get("/exhibitors/{@id}").int_at("left_mm") }
 pub fn Person.reserve_mm(self) -> Int { @client.get("/reserve").int_at("reserve_mm") }
+
+// Signs someone up, and has the director grant them a share.
+pub fn exhibitor(name: Str, share_mm: Int) -> Person {
+  person = sign_up(name)
+  expect signed_in("director").grant(person, share_mm).status() == 201
+  person
+}
+
+data Wanted is Json { paper: Text, width_mm: Int, height_mm: Int }
+
+// The body of an order for prints of these widths and heights, on matte and with no borders.
+pub fn list_of(sizes: [(Int, Int)]) -> Text {
+  prints = sizes.map(((width_mm, height_mm)) => Wanted { paper: "matte", width_mm, height_mm })
+  json.object().put("prints", prints).finish()
+}
+
+pub fn Person.order(self, sizes: [(Int, Int)]) -> Reply { @client.post("/orders", list_of(sizes)) }

@@ -3,6 +3,8 @@ import server/saved_state { Tx }
 import server/store
 import ./access { Role }
 import ./paper { Roll }
+import ./planning { LeftOut, PlannedRow }
+import ./strips { Strip }
 
 pub type Note = Text where it.size <= 1_000
 
@@ -14,10 +16,38 @@ pub fn Allowance.left_mm(self) -> Int { @granted_mm - @charged_mm }
 // An exhibitor's share, or extra length. A negative one corrects a mistake.
 pub data Grant { length_mm: Int, note: Note, curator: Text, at: Moment }
 
+pub data Order { exhibitor: Text, at: Moment, charge_mm: Int, left_out: List<LeftOut> }
+
+pub data OrderIndexes { exhibitor: store.Index<Text> }
+
+pub OrderIndexes is store.Indexes<Text, Order> {
+  fn add_keys(edit self, _id: Text, order: Order) { @exhibitor.add(order.exhibitor) }
+}
+
+// A strip in its place on a roll.
+pub data Row { order: Text, exhibitor: Text, roll: Text, start_mm: Size, strip: Strip }
+
+fn Row.end_mm(self) -> Int { @start_mm + @strip.length_mm }
+
+// Whether the row is on its prints' paper, and within the part of the roll that's counted as used.
+fn Row.lies_on(self, roll: Roll) -> Bool {
+  @strip.width_mm <= roll.width_mm
+    and @end_mm() <= roll.used_mm
+    and @strip.placements.all(placed => placed.print.paper == roll.paper)
+}
+
+pub data RowIndexes { order: store.Index<Text> }
+
+pub RowIndexes is store.Indexes<Text, Row> {
+  fn add_keys(edit self, _id: Text, row: Row) { @order.add(row.order) }
+}
+
 pub type State {
   pub rolls: store.Table<Text, Roll> = store.Table(),
   pub allowances: store.Table<Text, Allowance> = store.Table(),  // by exhibitor
   pub grants: store.Table<(Text, Text), Grant> = store.Table(),  // by exhibitor and id
+  pub orders: store.Table<Text, Order, store.InMemory, OrderIndexes> = store.Table(),
+  pub rows: store.Table<Text, Row, store.InMemory, RowIndexes> = store.Table(),
 
   // The paper on the rolls that isn't in anyone's allowance.
   pub reserve_mm: Int = 0,
@@ -27,12 +57,23 @@ pub State is store.Tables
 
 pub const database = saved_state.Database<State>.new()
 
+// Takes the next stretch of a roll for a row. The caller pays for it. If the planner has proposed
+// a row that doesn't fit, this panics, and so nothing is saved.
+pub fn State.cut(edit self, id: Str, planned: PlannedRow, order: Str, exhibitor: Str) {
+  var roll = @rolls.get(planned.roll) else panic("a roll is never removed")
+  row = Row { order, exhibitor, roll: planned.roll, start_mm: roll.used_mm, strip: planned.strip }
+  roll.used_mm = row.end_mm()
+  if not row.lies_on(roll) { panic("a planned row fits its roll") }
+  @rolls.put(planned.roll, roll)
+  @rows.insert(id, row)
+}
+
 pub State is saved_state.Stored {
   keeps_members = true
 
   fn rules(before: State, after: State, edit tx: Tx) {
     // A new table won't compile until it's listed here.
-    State { rolls, allowances, grants, reserve_mm } = after
+    State { rolls, allowances, grants, orders, rows, reserve_mm } = after
 
     stocked = rolls.total_change(before.rolls, roll => roll.left_mm())
     promised = allowances.total_change(before.allowances, allowance => allowance.left_mm())
@@ -47,8 +88,40 @@ pub State is saved_state.Stored {
     grants_stay = tx.keeps_rule("a grant is final", grants.all_old_rows(before.grants, _ => false))
     proved require grants_stay
 
+    is_order_exact = rows.totals_match(
+      before.rows,
+      key: row => row.order,
+      amount: row => row.strip.length_mm,
+      totals: orders,
+      totals_before: before.orders,
+      total: order => order.charge_mm,
+    )
+    charge_is_exact = tx.keeps_rule("an order's charge is the length of its rows", is_order_exact)
+    proved require charge_is_exact
+
+    is_allowance_exact = orders.totals_match(
+      before.orders,
+      key: order => order.exhibitor,
+      amount: order => order.charge_mm,
+      totals: allowances,
+      totals_before: before.allowances,
+      total: allowance => allowance.charged_mm,
+    )
+    only_orders_cost = tx.keeps_rule("an allowance pays for its orders alone", is_allowance_exact)
+    proved require only_orders_cost
+
+    is_own = orders.all_changes(
+      before.orders,
+      (_, was, now) => was is none and now?.exhibitor == tx.user_id,
+    )
+    orders_are_own = tx.keeps_rule("an order is placed by its exhibitor, and is final", is_own)
+    proved require orders_are_own
+
     is_curator = tx.role >= Role.curator.rank
-    only_curators_stock = rolls.all_changes(before.rolls, (_, _, _) => is_curator)
+    only_curators_stock = rolls.all_changes(
+      before.rolls,
+      (_, was, now) => is_curator or was?.length_mm == now?.length_mm,
+    )
     tx.guard_rule("only a curator adds a roll", only_curators_stock)
 
     only_curators_grant = allowances.all_changes(

@@ -1,5 +1,6 @@
 // These tests break each rule in `State.rules` on purpose. The routes never do, so nothing else
 // would notice if a rule were weakened or removed.
+import ./strips { Print }
 
 // One roll, and an exhibitor who has a share of it.
 fn festival() -> State {
@@ -57,4 +58,33 @@ test "only a curator adds a roll or changes what's granted" {
   expect broken_by("moussa", :printer, add_roll) == "only a curator adds a roll"
   expect broken_by("moussa", :printer, state => grant(edit state, -1))
     == "only a curator changes what's granted"
+}
+
+// Saves an order of Awa's that has one row, 100 mm long.
+fn order(edit state: State, charge_mm: Int = 100) {
+  print = Print { rank: 1, title: "", paper: "matte", width_mm: 600, height_mm: 100, border_mm: 0 }
+  var strip = Strip()
+  strip.add(print, false)
+  state.cut("row", PlannedRow { roll: "roll", strip }, "order", "awa")
+  state.orders.put("order", Order { exhibitor: "awa", at: Moment.epoch(), charge_mm, left_out: [] })
+  charge(edit state, charge_mm)
+  state.reserve_mm -= 100
+}
+
+fn charge(edit state: State, length_mm: Int) {
+  _ = state.allowances.update("awa", allowance => { allowance.charged_mm += length_mm })
+  state.reserve_mm += length_mm
+}
+
+test "an order's charge is the length of its rows" {
+  expect broken_by("awa", :photographer, state => order(edit state)) is none
+  expect broken_by("awa", :photographer, state => order(edit state, each(99, 101)))
+    == "an order's charge is the length of its rows"
+}
+
+test "an allowance pays for its owner's orders alone" {
+  expect broken_by("awa", :photographer, state => charge(edit state, 1))
+    == "an allowance pays for its orders alone"
+  expect broken_by("kadi", :curator, state => order(edit state))
+    == "an order is placed by its exhibitor, and is final"
 }

@@ -1,0 +1,61 @@
+// A cutting layout as clients see it.
+import json { Json }
+import ./planning { LeftOut, Reason }
+import ./state { Row }
+import ./strips { Placement }
+
+// `across_mm` and `along_mm` are the paper that the print takes, with its border.
+pub data PrintView is Json {
+  rank: Int,
+  title: Text,
+  paper: Text,
+  width_mm: Int,
+  height_mm: Int,
+  border_mm: Int,
+  is_turned: Bool,
+  x_mm: Int,
+  across_mm: Int,
+  along_mm: Int,
+}
+
+pub fn print_view(placed: Placement) -> PrintView {
+  print = placed.print
+  PrintView {
+    rank: print.rank,
+    title: print.title,
+    paper: print.paper,
+    width_mm: print.width_mm,
+    height_mm: print.height_mm,
+    border_mm: print.border_mm,
+    is_turned: placed.is_turned,
+    x_mm: placed.x_mm,
+    across_mm: placed.across_mm(),
+    along_mm: placed.along_mm(),
+  }
+}
+
+pub data RowView is Json {
+  id: Text,
+  order: Text,
+  roll: Text,
+  start_mm: Int,
+  length_mm: Int,
+  prints: List<PrintView>,
+}
+
+pub fn row_view(id: Str, row: Row) -> RowView {
+  RowView {
+    id,
+    order: row.order,
+    roll: row.roll,
+    start_mm: row.start_mm,
+    length_mm: row.strip.length_mm,
+    prints: row.strip.placements.map(print_view),
+  }
+}
+
+pub data LeftOutView is Json { rank: Int, title: Text, reason: Reason }
+
+pub fn left_out_view(left_out: LeftOut) -> LeftOutView {
+  LeftOutView { rank: left_out.print.rank, title: left_out.print.title, reason: left_out.reason }
+}

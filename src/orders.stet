@@ -1,0 +1,122 @@
+// Photographers' orders.
+import error
+import json { Json }
+import server/http { Created, Reply, Request, Response, SignedIn }
+import server/saved_state { Tx }
+import server/verbs { Verbs }
+import ./access
+import ./layouts { LeftOutView, RowView }
+import ./paper { PaperName, Side, paper_type }
+import ./planning { Layout }
+import ./state { Order, State, database }
+import ./strips { Border, Print }
+
+const max_orders_each = 1_000
+
+pub fn add_routes(edit router: http.Router<Text>) {
+  router.read("GET /orders/:id", show)
+  router.with(http.Options { max_body: 512 << 10, cpu: 1s }, group => {
+    group.write("POST /orders", place)
+  })
+}
+
+type Title = Text where it.size <= 200
+
+data WantedPrint {
+  title: Title = "",
+  paper: PaperName,
+  width_mm: Side,
+  height_mm: Side,
+  border_mm: Border = 0,
+}
+
+// The most important print comes first.
+type RankedList = List<WantedPrint> where 1 <= it.size <= 200, "must have 1 to 200 prints"
+
+data NewOrder is Json { prints: RankedList }
+
+fn NewOrder.ranked(self) -> List<Print> {
+  List.filled_by(@prints.size, at => {
+    WantedPrint { title, paper, width_mm, height_mm, border_mm } = @prints[at]
+    Print { rank: at + 1, title, paper: paper_type(paper), width_mm, height_mm, border_mm }
+  })
+}
+
+fn plan_for(state: State, exhibitor: Str, new: NewOrder) -> Layout {
+  allowance = state.allowances.get(exhibitor)
+    else fail error.forbidden("a curator hasn't granted you an allowance", code: "no_allowance")
+  planning.plan(new.ranked(), state.rolls.all().to_list(), allowance.left_mm())
+}
+
+data OrderView is Json {
+  id: Text,
+  exhibitor: Text,
+  at: Moment,
+  charge_mm: Int,
+  rows: List<RowView>,
+  left_out: List<LeftOutView>,
+}
+
+fn view(state: State, id: Str) -> OrderView {
+  order = error.found(state.orders.get(id))
+  rows = state.rows.all_with_key(it => it.order, id)
+  OrderView {
+    id,
+    exhibitor: order.exhibitor,
+    at: order.at,
+    charge_mm: order.charge_mm,
+    rows: rows.map(entry => layouts.row_view(entry.key(), entry.value())),
+    left_out: order.left_out.map(layouts.left_out_view),
+  }
+}
+
+fn show(caller: SignedIn<Text>, request: Request, id: Str) -> OrderView {
+  database.read(request, state => {
+    order = view(state, id)
+    access.check_may_see(caller, order.exhibitor)
+    order
+  })
+}
+
+// It's the usual shape of an error, with the reason for each print.
+data NothingFits is Json { error: Text, message: Text, left_out: List<LeftOutView> }
+
+// The layout is planned inside the change, so no other order can take its paper meanwhile.
+fn place(caller: SignedIn<Text>, request: Request, new: NewOrder) -> Response {
+  database.write(request, caller, (state, tx) => {
+    if state.orders.count_by(it => it.exhibitor, tx.user_id) >= max_orders_each {
+      fail error.conflict("you can place {max_orders_each} orders", code: "too_many_orders")
+    }
+
+    layout = plan_for(state, tx.user_id, new)
+    if layout.rows.is_empty() {
+      left_out = layout.left_out.map(layouts.left_out_view)
+      refusal = NothingFits { error: "nothing_fits", message: "no print was accepted", left_out }
+      return http.json(409, json.encode(refusal))
+    }
+
+    id = save(edit state, edit tx, layout)
+    Created(view(state, id)).respond()
+  })
+}
+
+// Cuts the layout's rows, and charges whoever the change is for. Returns the order's id.
+fn save(edit state: State, edit tx: Tx, layout: Layout) -> Text {
+  (id, exhibitor) = (tx.new_id(), tx.user_id)
+  state.orders.insert(id, Order { exhibitor, at: tx.now, charge_mm: 0, left_out: layout.left_out })
+  for planned in layout.rows {
+    state.cut(tx.new_id(), planned, id, exhibitor)
+    charge(edit state, id, planned.strip.length_mm)
+  }
+
+  id
+}
+
+fn charge(edit state: State, id: Str, length_mm: Int) {
+  var order = state.orders.get(id) else panic("the order has just been saved")
+  var allowance = state.allowances.get(order.exhibitor) else panic("only an exhibitor can order")
+  order.charge_mm += length_mm
+  allowance.charged_mm += length_mm
+  state.allowances.put(order.exhibitor, allowance)
+  state.orders.put(id, order)
+}

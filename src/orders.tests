@@ -1,0 +1,77 @@
+import tasks
+import server/scenarios
+import ./scenes { exhibitor, list_of, sign_up, signed_in, with_server }
+
+with scenarios
+
+test "an order is charged the length of its layout" {
+  with_server(() => {
+    roll = signed_in("director").add_roll("Baryté", 610, 5_000).text_at("id")
+    awa = exhibitor("awa", 1_000)
+    wanted = `
+      {"prints":[
+      {"title":"Niger at dawn","paper":"baryté","width_mm":400,"height_mm":570,"border_mm":20},
+      {"title":"Grand Marché","paper":"baryté","width_mm":600,"height_mm":900},
+      {"title":"Tailor","paper":"BARYTÉ","width_mm":300,"height_mm":300},
+      {"title":"Dancer","paper":"baryté","width_mm":290,"height_mm":290,"border_mm":5}]}
+      `
+    order = awa.client.post("/orders", wanted)
+    expect order.status() == 201 and order.int_at("charge_mm") == 740 and awa.left_mm() == 260
+    expect order.json_at("left_out")
+      == `[{"rank":2,"title":"Grand Marché","reason":"over_allowance"}]`
+
+    expect order.int_at("rows.size") == 2 and order.text_at("rows.0.roll") == roll
+    expect order.json_at("rows.0.prints.0")
+      == `{"rank":1,"title":"Niger at dawn","paper":"baryté","width_mm":400,"height_mm":570,`
+        + `"border_mm":20,"is_turned":true,"x_mm":0,"across_mm":610,"along_mm":440}`
+    expect order.int_at("rows.0.start_mm") == 0 and order.int_at("rows.0.length_mm") == 440
+    expect order.int_at("rows.1.start_mm") == 440 and order.int_at("rows.1.length_mm") == 300
+    expect order.int_at("rows.1.prints.1.x_mm") == 300
+
+    expect awa.client.get("/orders/{order.text_at("id")}").body == order.body
+    expect awa.client.get("/rolls").int_at("items.0.left_mm") == 4_260
+  })
+}
+
+test "an order that can't be accepted costs nothing" {
+  with_server(() => {
+    _ = signed_in("director").add_roll("matte", 610, 5_000)
+    awa = exhibitor("awa", 100)
+    refused = awa.order([(200, 200)])
+    expect refused.status() == 409 and refused.text_at("left_out.0.reason") == "over_allowance"
+    expect awa.order([]).status() == 400 and awa.order([(0, 10)]).status() == 400
+    expect awa.order(List.filled(201, (1, 1))).status() == 400
+    expect awa.left_mm() == 100
+    expect sign_up("visitor").order([(10, 10)]).text_at("error") == "no_allowance"
+  })
+}
+
+test "orders at the same time share neither an allowance nor a stretch of roll" {
+  with_server(() => {
+    _ = signed_in("director").add_roll("matte", 610, 5_000)
+    people = [exhibitor("awa", 1_000), exhibitor("seydou", 1_000)]
+    replies = simulate(only: [], () => tasks.map_index(4, i => people[i % 2].order([(600, 600)])))
+    placed = replies.filter(reply => reply.status() == 201)
+    expect placed.map(order => order.int_at("rows.0.start_mm")).sorted() == [0, 600]
+    expect people.all(person => person.left_mm() == 400)
+  })
+}
+
+test "whatever fails, an acknowledged order is kept and a retry isn't charged again" {
+  with_server(() => {
+    _ = signed_in("director").add_roll("matte", 610, 5_000)
+    awa = exhibitor("awa", 5_000)
+    clients = [0, 1].map(i => awa.client.with_header("idempotency-key", "key-{i}"))
+    body = list_of([(600, 600), (500, 400)])
+    replies = simulate(() => tasks.map_index(2, i => clients[i].post("/orders", body)))
+
+    for i, reply in replies {
+      retry = clients[i].post("/orders", body)
+      expect retry.status() == 201
+      expect awa.client.get("/orders/{retry.text_at("id")}").body == retry.body
+      if reply.end is :status(201) { expect retry.body == reply.body }
+    }
+
+    expect awa.left_mm() == 3_000 and awa.client.get("/rolls").int_at("items.0.left_mm") == 3_000
+  })
+}
