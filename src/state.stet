@@ -60,6 +60,8 @@ pub const database = saved_state.Database<State>.new()
 // Takes the next stretch of a roll for a row. The caller pays for it. If the planner has proposed
 // a row that doesn't fit, this panics, and so nothing is saved.
 pub fn State.cut(edit self, id: Str, planned: PlannedRow, order: Str, exhibitor: Str) {
+  claim if (old self).is_cut_cleanly() { @is_cut_cleanly() }
+
   var roll = @rolls.get(planned.roll) else panic("a roll is never removed")
   row = Row { order, exhibitor, roll: planned.roll, start_mm: roll.used_mm, strip: planned.strip }
   roll.used_mm = row.end_mm()
@@ -67,6 +69,32 @@ pub fn State.cut(edit self, id: Str, planned: PlannedRow, order: Str, exhibitor:
   @rolls.put(planned.roll, roll)
   @rows.insert(id, row)
 }
+
+// Every row lies on a roll of its prints' paper, and no two rows share any of a roll.
+spec fn State.is_cut_cleanly(self) -> Bool {
+  on_rolls = every id: Text {
+    if @rows.row(id) is some(row) {
+      @rolls.row(row.roll) is some(roll)
+        and row.strip.width_mm <= roll.width_mm
+        and row.start_mm + row.strip.length_mm <= roll.used_mm <= roll.length_mm
+        and every placed in row.strip.placements { placed.print.paper == roll.paper }
+    }
+  }
+
+  apart = every first: Text {
+    every second: Text {
+      if first != second and @rows.row(first) is some(a) and @rows.row(second) is some(b) {
+        a.roll != b.roll
+          or a.start_mm + a.strip.length_mm <= b.start_mm
+          or b.start_mm + b.strip.length_mm <= a.start_mm
+      }
+    }
+  }
+
+  on_rolls and apart
+}
+
+pub proof fn new_state_is_cut_cleanly() { claim State {}.is_cut_cleanly() }
 
 pub State is saved_state.Stored {
   keeps_members = true
@@ -116,6 +144,22 @@ pub State is saved_state.Stored {
     )
     orders_are_own = tx.keeps_rule("an order is placed by its exhibitor, and is final", is_own)
     proved require orders_are_own
+
+    is_on_new_paper = rows.all_changes(before.rows, (_, was, now) => {
+      row = now else return false
+      if was is some(earlier) { return earlier == row }
+      before.rolls.get(row.roll) is some(roll_before)
+        and rolls.get(row.roll) is some(roll)
+        and row.start_mm >= roll_before.used_mm
+        and row.lies_on(roll)
+    })
+
+    tx.guard_rule("a row is cut from new paper, and stays as it was cut", is_on_new_paper)
+
+    // This covers all rows, including two that one change adds.
+    if not tx.skips_proof {
+      proved require if before.is_cut_cleanly() { after.is_cut_cleanly() }
+    }
 
     is_curator = tx.role >= Role.curator.rank
     only_curators_stock = rolls.all_changes(

@@ -88,3 +88,12 @@ test "an allowance pays for its owner's orders alone" {
   expect broken_by("kadi", :curator, state => order(edit state))
     == "an order is placed by its exhibitor, and is final"
 }
+
+test "a row is cut from new paper, and stays as it was cut" {
+  broken = broken_by("awa", :photographer, state => {
+    order(edit state)
+    _ = state.rows.update("row", row => { row.start_mm += 1 })
+  })
+
+  expect broken == "a row is cut from new paper, and stays as it was cut"
+}
