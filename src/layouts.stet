@@ -1,6 +1,6 @@
 // A cutting layout as clients see it.
 import json { Json }
-import ./planning { LeftOut, Reason }
+import ./planning { LeftOut, PlannedRow, Reason }
 import ./state { Row }
 import ./strips { Placement }
 
@@ -32,6 +32,13 @@ pub fn print_view(placed: Placement) -> PrintView {
     across_mm: placed.across_mm(),
     along_mm: placed.along_mm(),
   }
+}
+
+pub data PlannedRowView is Json { roll: Text, length_mm: Int, prints: List<PrintView> }
+
+pub fn planned_row_view(row: PlannedRow) -> PlannedRowView {
+  prints = row.strip.placements.map(print_view)
+  PlannedRowView { roll: row.roll, length_mm: row.strip.length_mm, prints }
 }
 
 pub data RowView is Json {

@@ -11,12 +11,18 @@ fn set_up_photographer(name: Str) -> Customer {
   _ = director.add_roll("matte", 610, 2_000)
   _ = director.grant(photographer, 1_000)
   print = `{"title":"Dawn","paper":"matte","width_mm":200,"height_mm":300,"border_mm":5}`
-  _ = photographer.client.post("/orders", "\{\"prints\":[{print.replace("Dawn", name)}]}")
+  wanted = "\{\"prints\":[{print.replace("Dawn", name)}]}"
+  for path in ["/previews", "/orders"] { _ = photographer.client.post(path, wanted) }
   Customer {
     people: [photographer.client],
     staff: [director.client],
     staff_only: [
-      "POST /rolls", "/members/*", "GET /reserve", "GET /exhibitors", "POST /exhibitors/*",
+      "POST /rolls",
+      "GET /rolls/:id/rows",
+      "/members/*",
+      "GET /reserve",
+      "GET /exhibitors",
+      "POST /exhibitors/*",
     ],
     leavers: [(spare, spare.new_request("POST", "/logout", ""))],
   }

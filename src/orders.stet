@@ -5,7 +5,8 @@ import server/http { Created, Reply, Request, Response, SignedIn }
 import server/saved_state { Tx }
 import server/verbs { Verbs }
 import ./access
-import ./layouts { LeftOutView, RowView }
+import ./layouts { LeftOutView, PlannedRowView, RowView }
+import ./paging { Page, Wanted }
 import ./paper { PaperName, Side, paper_type }
 import ./planning { Layout }
 import ./state { Order, State, database }
@@ -15,7 +16,9 @@ const max_orders_each = 1_000
 
 pub fn add_routes(edit router: http.Router<Text>) {
   router.read("GET /orders/:id", show)
+  router.read("GET /exhibitors/:id/orders", list)
   router.with(http.Options { max_body: 512 << 10, cpu: 1s }, group => {
+    group.read("POST /previews", preview)
     group.write("POST /orders", place)
   })
 }
@@ -48,6 +51,20 @@ fn plan_for(state: State, exhibitor: Str, new: NewOrder) -> Layout {
   planning.plan(new.ranked(), state.rolls.all().to_list(), allowance.left_mm())
 }
 
+data Preview is Json { charge_mm: Int, rows: List<PlannedRowView>, left_out: List<LeftOutView> }
+
+// Shows what an order would get right now, and saves nothing.
+fn preview(caller: SignedIn<Text>, request: Request, new: NewOrder) -> Preview {
+  database.read(request, state => {
+    layout = plan_for(state, caller.id, new)
+    Preview {
+      charge_mm: layout.length_mm(),
+      rows: layout.rows.map(layouts.planned_row_view),
+      left_out: layout.left_out.map(layouts.left_out_view),
+    }
+  })
+}
+
 data OrderView is Json {
   id: Text,
   exhibitor: Text,
@@ -75,6 +92,14 @@ fn show(caller: SignedIn<Text>, request: Request, id: Str) -> OrderView {
     order = view(state, id)
     access.check_may_see(caller, order.exhibitor)
     order
+  })
+}
+
+fn list(caller: SignedIn<Text>, request: Request, id: Str, wanted: Wanted) -> Page<OrderView> {
+  access.check_may_see(caller, id)
+  database.read(request, state => {
+    orders = state.orders.all_with_key(it => it.exhibitor, id)
+    paging.reply(orders.page(wanted.from, wanted.limit, (order_id, _) => view(state, order_id)))
   })
 }
 

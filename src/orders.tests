@@ -33,6 +33,35 @@ test "an order is charged the length of its layout" {
   })
 }
 
+test "a preview shows the layout that an order gets, and costs nothing" {
+  with_server(() => {
+    _ = signed_in("director").add_roll("matte", 610, 5_000)
+    (awa, sizes) = (exhibitor("awa", 500), [(300, 300), (600, 600), (300, 200)])
+    previewed = awa.client.post("/previews", list_of(sizes))
+    expect previewed.int_at("charge_mm") == 300 and awa.left_mm() == 500
+
+    order = awa.order(sizes)
+    for field in ["charge_mm", "left_out", "rows.0.roll", "rows.0.length_mm", "rows.0.prints"] {
+      expect previewed.json_at(field) == order.json_at(field)
+    }
+  })
+}
+
+test "orders are listed for their photographer and for staff, and nobody else" {
+  with_server(() => {
+    director = signed_in("director")
+    _ = director.add_roll("matte", 610, 5_000)
+    (awa, seydou) = (exhibitor("awa", 500), exhibitor("seydou", 500))
+    (order, _) = (awa.order([(100, 100)]), seydou.order([(100, 100)]))
+    for reader in [awa, director] {
+      expect reader.client.get("/exhibitors/{awa.id}/orders").json_at("items") == "[{order.body}]"
+    }
+
+    expect seydou.client.get("/exhibitors/{awa.id}/orders").status() == 404
+    expect seydou.client.get("/orders/{order.text_at("id")}").status() == 404
+  })
+}
+
 test "an order that can't be accepted costs nothing" {
   with_server(() => {
     _ = signed_in("director").add_roll("matte", 610, 5_000)

@@ -3,7 +3,9 @@ import error
 import json { Json }
 import server/http { Created, Reply, Request, Response, SignedIn }
 import server/verbs { Verbs }
-import ./access { Curator }
+import ./access { Curator, Printer }
+import ./layouts { RowView }
+import ./paging { Page, Wanted }
 import ./paper { PaperName, Roll, RollLength, Side, paper_type }
 import ./state { database }
 
@@ -12,6 +14,7 @@ const max_rolls = 1_000
 pub fn add_routes(edit router: http.Router<Text>) {
   router.read("GET /rolls", list)
   router.write("POST /rolls", add)
+  router.read("GET /rolls/:id/rows", list_rows)
 }
 
 data RollView is Json { id: Text, paper: Text, width_mm: Int, length_mm: Int, left_mm: Int }
@@ -43,5 +46,14 @@ fn add(curator: Curator, request: Request, new: NewRoll) -> Response {
     state.rolls.insert(id, roll)
     state.reserve_mm += roll.length_mm
     Created(view(id, roll)).respond()
+  })
+}
+
+// The printer's cutting list, from the start of the roll, since later rows have later ids.
+fn list_rows(_: Printer, request: Request, id: Str, wanted: Wanted) -> Page<RowView> {
+  database.read(request, state => {
+    if not state.rolls.has(id) { fail error.not_found() }
+    rows = state.rows.all_with_key(it => it.roll, id)
+    paging.reply(rows.page(wanted.from, wanted.limit, layouts.row_view))
   })
 }

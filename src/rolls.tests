@@ -1,5 +1,5 @@
 import server/scenarios
-import ./scenes { signed_in, sign_up, with_server }
+import ./scenes { exhibitor, hire, signed_in, sign_up, with_server }
 
 with scenarios
 
@@ -20,5 +20,17 @@ test "a roll needs a paper type, a width and a length" {
     expect director.add_roll(" ", 610, 30_000).status() == 400
     expect director.add_roll("matte", 0, 30_000).status() == 400
     expect director.add_roll("matte", 610, -1).status() == 400
+  })
+}
+
+test "the printer gets a roll's rows in the order that they're cut" {
+  with_server(() => {
+    roll = signed_in("director").add_roll("matte", 610, 5_000).text_at("id")
+    (awa, seydou) = (exhibitor("awa", 1_500), exhibitor("seydou", 1_000))
+    for person in [awa, seydou, awa] { _ = person.order([(600, 500)]) }
+
+    rows = hire("moussa", "printer").client.get("/rolls/{roll}/rows")
+    expect [0, 1, 2].map(i => rows.int_at("items.{i}.start_mm")) == [0, 500, 1_000]
+    expect awa.client.get("/rolls/{roll}/rows").status() == 403
   })
 }

@@ -36,10 +36,13 @@ fn Row.lies_on(self, roll: Roll) -> Bool {
     and @strip.placements.all(placed => placed.print.paper == roll.paper)
 }
 
-pub data RowIndexes { order: store.Index<Text> }
+pub data RowIndexes { order: store.Index<Text>, roll: store.Index<Text> }
 
 pub RowIndexes is store.Indexes<Text, Row> {
-  fn add_keys(edit self, _id: Text, row: Row) { @order.add(row.order) }
+  fn add_keys(edit self, _id: Text, row: Row) {
+    @order.add(row.order)
+    @roll.add(row.roll)
+  }
 }
 
 pub type State {
