@@ -1,5 +1,6 @@
 // Arranges rectangles in rows on the rolls of one paper type, in as little length as it can. It
 // only proposes: planning.stet builds the real strips, and nothing is cut unless it fits.
+part shortest
 
 // A print with its border. `id` is the caller's.
 pub data Piece { id: Int, width_mm: Int, height_mm: Int }
@@ -17,6 +18,8 @@ fn Spot.along_mm(self) -> Int {
 fn Piece.both_ways(self) -> [Spot; 2] {
   [Spot { piece: self, is_turned: false }, Spot { piece: self, is_turned: true }]
 }
+
+fn spots_of(pieces: [Piece]) -> List<Spot> { pieces.flat_map(piece => copy piece.both_ways()[..]) }
 
 // What's left of a roll. `id` is the caller's.
 pub data Stock { id: Int, width_mm: Int, left_mm: Int }
@@ -76,6 +79,39 @@ pub fn Packing.add(edit self, addition: Addition) {
   @shelves[addition.shelf else (@shelves.size - 1)].add(addition.spot)
   @rolls[addition.roll].left_mm -= addition.extra_mm
   @length_mm += addition.extra_mm
+}
+
+fn Packing.add_shelf(edit self, take shelf: Shelf) {
+  @rolls[shelf.roll].left_mm -= shelf.length_mm
+  @length_mm += shelf.length_mm
+  @shelves.push(shelf)
+}
+
+// Returns the shortest packing that it finds for these pieces and one more, or none if it finds no
+// room.
+pub fn Packing.with_piece(self, piece: Piece) -> Packing? {
+  addition = @cheapest_addition(piece) else return @repacked_with(piece)
+  if addition.extra_mm > 0
+      and @repacked_with(piece) is some(repacked)
+      and repacked.length_mm < @length_mm + addition.extra_mm {
+    return repacked
+  }
+
+  var grown = copy self
+  grown.add(addition)
+  grown
+}
+
+// Starts again from empty rolls.
+fn Packing.repacked_with(self, piece: Piece) -> Packing? {
+  var repacked = Packing { rolls: @rolls }, pieces: List<Piece> = [piece]
+  for shelf in @shelves {
+    repacked.rolls[shelf.roll].left_mm += shelf.length_mm
+    for spot in shelf.spots { pieces.push(spot.piece) }
+  }
+
+  pieces.sort_by(each_piece => each_piece.id)
+  if repacked.can_search(pieces) and repacked.add_shortest(pieces) { repacked } else { none }
 }
 
 // Moves each row to the narrowest roll that holds it, and of those to the one that's nearest its

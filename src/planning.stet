@@ -29,8 +29,8 @@ pub fn plan(prints: [Print], rolls: [(Text, Roll)], budget_mm: Int) -> Layout {
     rows.push(PlannedRow { roll: rolls[roll].0, strip: strip_of(shelf, prints) })
   }
 
-  left_out = draft.refused.map(at => {
-    LeftOut { print: prints[at], reason: draft.reason(at, prints[at], rolls) }
+  left_out = draft.refused.map(((at, reason)) => {
+    LeftOut { print: prints[at], reason: lasting_reason(prints[at], rolls) else reason }
   })
 
   Layout { rows, left_out }
@@ -49,7 +49,7 @@ fn piece_of(at: Int, print: Print) -> Piece {
 }
 
 // A layout in the making. Prints and rolls are known by their positions in `plan`'s lists.
-type Draft { by_paper: Map<Text, Packing>, left_mm: Int, refused: List<Int> = [] }
+type Draft { by_paper: Map<Text, Packing>, left_mm: Int, refused: List<(Int, Reason)> = [] }
 
 fn Draft.new(prints: [Print], rolls: [(Text, Roll)], budget_mm: Int) -> Draft {
   var by_paper = Map<Text, Packing>()
@@ -78,27 +78,30 @@ fn Draft.packing(self, print: Print) -> edit Packing {
 }
 
 fn Draft.offer(edit self, at: Int, print: Print) {
-  if not @add_in_place(at, print) { @refused.push(at) }
+  grown = @packing(print).with_piece(piece_of(at, print)) else {
+    @refused.push((at, :out_of_paper))
+    return
+  }
+
+  extra_mm = grown.length_mm - @packing(print).length_mm
+  if extra_mm > @left_mm {
+    @refused.push((at, :over_allowance))
+    return
+  }
+
+  @left_mm -= extra_mm
+  @by_paper[print.paper] = grown
 }
 
-// Returns false if the print can't be added without moving the others.
-fn Draft.add_in_place(edit self, at: Int, print: Print) -> Bool {
-  addition = @packing(print).cheapest_addition(piece_of(at, print)) else return false
-  if addition.extra_mm > @left_mm { return false }
-  @left_mm -= addition.extra_mm
-  @packing(print).add(addition)
-  true
-}
+// Why a print would be left out even if the rolls were endless.
+fn lasting_reason(print: Print, rolls: [(Text, Roll)]) -> Reason? {
+  var widest_mm = 0
+  for (_, roll) in rolls {
+    if roll.paper == print.paper { widest_mm = max(widest_mm, roll.width_mm) }
+  }
 
-fn Draft.reason(self, at: Int, print: Print, rolls: [(Text, Roll)]) -> Reason {
-  narrow_side = min(print.across_mm(false), print.across_mm(true))
-  widest = rolls
-      .filter_map(((_, roll)) => if roll.paper == print.paper { roll.width_mm } else { none })
-      .max()
-    else return :unknown_paper
-  if narrow_side > widest { return :too_wide }
-  has_room = @packing(print).cheapest_addition(piece_of(at, print)) is not none
-  if has_room { :over_allowance } else { :out_of_paper }
+  if widest_mm == 0 { return :unknown_paper }
+  if min(print.across_mm(false), print.across_mm(true)) > widest_mm { :too_wide } else { none }
 }
 
 // Returns the finished rows, each with its roll.

@@ -53,6 +53,18 @@ test "nothing is accepted from no list, no rolls or no allowance" {
   expect plan(prints, rolls, 0).rows.is_empty()
 }
 
+test "earlier prints are turned and regrouped to make room" {
+  rolls = with_ids([roll("matte", 610, 5_000)])
+  expect plan(ranked(List.filled(3, ("matte", 200, 300))), rolls, 300).accepted() == [1, 2, 3]
+  expect plan(ranked(List.filled(4, ("matte", 200, 300))), rolls, 400).accepted() == [1, 2, 3, 4]
+}
+
+test "a small print gives up the end of the wide roll to one that needs it" {
+  rolls = with_ids([roll("matte", 1_118, 800), roll("matte", 610, 5_000)])
+  layout = plan(ranked([("matte", 500, 500), ("matte", 1_100, 800)]), rolls, 5_000)
+  expect layout.accepted() == [1, 2] and layout.length_mm() == 1_300
+}
+
 // Small numbers, so that ties and exact fits are common.
 type Kind = matte | gloss
 type Small = Int where 1 <= it <= 12
@@ -116,4 +128,51 @@ test "what's left of the allowance never covers a print that's said to be over i
     longest = max(print.width_mm, print.height_mm) + 2 * print.border_mm
     if reason is :over_allowance { expect longest > job.budget - layout.length_mm() }
   }
+}
+
+// The model: it tries each print in each row and on each roll, both ways round.
+data ModelRow { roll: Int, width: Int, length: Int }
+
+fn model_fits(rows: [ModelRow], rolls: [(Text, Roll)]) -> Bool {
+  rows.all(row => {
+    used = rows.sum(other => if other.roll == row.roll { other.length } else { 0 })
+    row.width <= rolls[row.roll].1.width_mm and used <= rolls[row.roll].1.length_mm
+  })
+}
+
+fn model_shortest(prints: [Print], rolls: [(Text, Roll)], rows: [ModelRow]) -> Int? {
+  if not model_fits(rows, rolls) { return none }
+  print = prints.first() else return rows.sum(row => row.length)
+  (a, b) = (print.width_mm + 2 * print.border_mm, print.height_mm + 2 * print.border_mm)
+  var choices = List<List<ModelRow>>()
+  for (width, length) in [(a, b), (b, a)] {
+    for at, (_, stocked) in rolls {
+      if stocked.paper == print.paper {
+        choices.push(rows + [ModelRow { roll: at, width, length }])
+      }
+    }
+
+    for at, row in rows {
+      if rolls[row.roll].1.paper != print.paper { continue }
+      var joined = copy rows
+      joined[at] = ModelRow { ..row, width: row.width + width, length: max(row.length, length) }
+      choices.push(joined)
+    }
+  }
+
+  choices.filter_map(choice => model_shortest(prints[1..], rolls, choice)).min()
+}
+
+test "a short list gets the same prints and the same charge as by trying every layout" (job: Job) {
+  (prints, rolls) = (copy job.prints().first_items(5), copy job.rolls().first_items(3))
+  var accepted = List<Print>()
+  for print in prints {
+    if model_shortest(accepted + [print], rolls, []) is some(length) and length <= job.budget {
+      accepted.push(print)
+    }
+  }
+
+  layout = plan(prints, rolls, job.budget)
+  expect layout.accepted() == accepted.map(print => print.rank)
+  expect layout.length_mm() == model_shortest(accepted, rolls, [])
 }
