@@ -1,6 +1,6 @@
 // Arranges rectangles in rows on the rolls of one paper type, in as little length as it can. It
 // only proposes: planning.stet builds the real strips, and nothing is cut unless it fits.
-part shortest
+part densest, shortest
 
 // A print with its border. `id` is the caller's.
 pub data Piece { id: Int, width_mm: Int, height_mm: Int }
@@ -110,8 +110,7 @@ fn Packing.repacked_with(self, piece: Piece) -> Packing? {
     for spot in shelf.spots { pieces.push(spot.piece) }
   }
 
-  pieces.sort_by(each_piece => each_piece.id)
-  if repacked.can_search(pieces) and repacked.add_shortest(pieces) { repacked } else { none }
+  if repacked.add_all(pieces) { repacked } else { none }
 }
 
 // Moves each row to the narrowest roll that holds it, and of those to the one that's nearest its

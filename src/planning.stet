@@ -22,7 +22,9 @@ pub fn plan(prints: [Print], rolls: [(Text, Roll)], budget_mm: Int) -> Layout {
   }
 
   var draft = Draft(prints, rolls, budget_mm)
-  for at, print in prints { draft.offer(at, print) }
+  for at, print in prints {
+    if draft.offer(at, print) { draft.retry_refused(prints) }
+  }
 
   var rows = List<PlannedRow>()
   for (roll, shelf) in draft.shelves() {
@@ -77,20 +79,37 @@ fn Draft.packing(self, print: Print) -> edit Packing {
   @by_paper.get(print.paper) else panic("each paper in the list has a packing")
 }
 
-fn Draft.offer(edit self, at: Int, print: Print) {
+// Returns whether the print is accepted.
+fn Draft.offer(edit self, at: Int, print: Print) -> Bool {
   grown = @packing(print).with_piece(piece_of(at, print)) else {
     @refused.push((at, :out_of_paper))
-    return
+    return false
   }
 
   extra_mm = grown.length_mm - @packing(print).length_mm
   if extra_mm > @left_mm {
     @refused.push((at, :over_allowance))
-    return
+    return false
   }
 
   @left_mm -= extra_mm
   @by_paper[print.paper] = grown
+  true
+}
+
+// A long list's packing isn't always the shortest, so repacking it can open up room. That room goes
+// to the prints that were refused, before any that rank lower are offered.
+fn Draft.retry_refused(edit self, prints: [Print]) {
+  for (at, reason) in replace(edit @refused, []) {
+    print = prints[at]
+    if @packing(print).cheapest_addition(piece_of(at, print)) is some(addition)
+        and addition.extra_mm <= @left_mm {
+      @left_mm -= addition.extra_mm
+      @packing(print).add(addition)
+    } else {
+      @refused.push((at, reason))
+    }
+  }
 }
 
 // Why a print would be left out even if the rolls were endless.

@@ -1,3 +1,4 @@
+import random
 import ./paper { Side }
 
 fn roll(paper: Str, width_mm: Side, length_mm: Side) -> Roll { Roll { paper, width_mm, length_mm } }
@@ -96,7 +97,7 @@ fn Job.rolls(self) -> List<(Text, Roll)> {
   )
 }
 
-test "a layout fits its rolls and its allowance, and accounts for each print once" (job: Job) {
+fn expect_sound(job: Job) {
   layout = plan(job.prints(), job.rolls(), job.budget)
   expect layout.length_mm() <= job.budget
 
@@ -113,7 +114,7 @@ test "a layout fits its rolls and its allowance, and accounts for each print onc
   expect ranks.sorted() == job.prints().map(print => print.rank)
 }
 
-test "a lower print never pushes out a higher one" (job: Job) {
+fn expect_ranks_kept(job: Job) {
   var before = List<Int>()
   for count in 0..=job.wanted.size {
     accepted = plan(job.prints()[..count], job.rolls(), job.budget).accepted()
@@ -122,12 +123,63 @@ test "a lower print never pushes out a higher one" (job: Job) {
   }
 }
 
-test "what's left of the allowance never covers a print that's said to be over it" (job: Job) {
-  layout = plan(job.prints(), job.rolls(), job.budget)
+// No print that's left out would fit beside a row for nothing, and none that's said to be over the
+// allowance could have had a row of its own.
+fn expect_allowance_used(job: Job) {
+  (layout, rolls) = (plan(job.prints(), job.rolls(), job.budget), Map.of_pairs(job.rolls()))
   for LeftOut { print, reason } in layout.left_out {
-    longest = max(print.width_mm, print.height_mm) + 2 * print.border_mm
-    if reason is :over_allowance { expect longest > job.budget - layout.length_mm() }
+    (a, b) = (print.width_mm + 2 * print.border_mm, print.height_mm + 2 * print.border_mm)
+    if reason is :over_allowance { expect max(a, b) > job.budget - layout.length_mm() }
+
+    for row in layout.rows {
+      stocked = rolls.get(row.roll) else panic("the roll is one of the job's")
+      if stocked.paper != print.paper { continue }
+      (gap, length) = (stocked.width_mm - row.strip.width_mm, row.strip.length_mm)
+      expect (a > gap or b > length) and (b > gap or a > length)
+    }
   }
+}
+
+// Generated lists are mostly short enough to search, so this makes one that isn't.
+fn long_job(seed: Int) -> Job {
+  var rng = random.new(seed)
+  wanted = List.filled_by(30, _ => {
+    AnyPrint { kind: :matte, width: 1 + rng.below(8), height: 1 + rng.below(12), border: 0 }
+  })
+
+  stock = List.filled_by(3, _ => AnyRoll {
+    kind: :matte,
+    width: 4 + rng.below(9),
+    length: 1 + rng.below(60),
+  })
+
+  Job { wanted, stock, budget: 31 + rng.below(30) }
+}
+
+test "a layout fits its rolls and its allowance, and accounts for each print once" (job: Job) {
+  expect_sound(job)
+}
+
+test "a lower print never pushes out a higher one" (job: Job) { expect_ranks_kept(job) }
+
+test "a print is never left out while there is plainly room for it" (job: Job) {
+  expect_allowance_used(job)
+}
+
+test "the same three rules hold for long lists" {
+  for seed in 0..300 {
+    job = long_job(seed)
+    expect_sound(job)
+    expect_allowance_used(job)
+    if seed < 20 { expect_ranks_kept(job) }
+  }
+}
+
+test "a long list of prints that tile the roll wastes nothing" {
+  sizes: [(Str, Side, Side)] = [("matte", 200, 300), ("matte", 400, 600), ("matte", 150, 100)]
+  prints = ranked(List.filled_by(180, at => sizes[at % 3]))
+  layout = plan(prints, with_ids([roll("matte", 600, 50_000)]), 50_000)
+  expect layout.left_out.is_empty() and layout.length_mm() == 60 * (100 + 400 + 25)
 }
 
 // The model: it tries each print in each row and on each roll, both ways round.

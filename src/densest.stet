@@ -1,0 +1,41 @@
+// Packs a list that's too long to search, a row at a time, until what's left is short enough.
+part of packing
+
+// Returns false if it finds no room for some piece. The packing then has only some of them.
+fn Packing.add_all(edit self, take pieces: List<Piece>) -> Bool {
+  // The widest go first, since they have the fewest rolls and neighbors to choose from.
+  pieces.sort_by(piece => (-min(piece.width_mm, piece.height_mm), -piece.area(), piece.id))
+  var spots = spots_of(pieces).sorted_by(spot => (-spot.along_mm(), -spot.across_mm()))
+  while not @can_search(pieces) {
+    shelf = @densest_shelf(pieces[0], spots) else return false
+    pieces.retain(piece => not shelf.has(piece))
+    spots.retain(spot => not shelf.has(spot.piece))
+    @add_shelf(shelf)
+  }
+
+  @add_shortest(pieces)
+}
+
+fn Piece.area(self) -> Int { @width_mm * @height_mm }
+
+fn Shelf.has(self, piece: Piece) -> Bool { @spots.any(spot => spot.piece.id == piece.id) }
+
+// The row that begins with this piece, turned either way, and has the most print in each
+// millimeter of its length. `spots` has every unplaced piece both ways, from the longest.
+fn Packing.densest_shelf(self, first: Piece, spots: [Spot]) -> Shelf? {
+  shelves = first.both_ways().filter_map(spot => @filled_shelf(spot, spots))
+  shelves.max_by(shelf => shelf.spots.sum(spot => spot.piece.area()) / shelf.length_mm)
+}
+
+// Fills the width beside `first` with the longest spots that don't lengthen the row.
+fn Packing.filled_shelf(self, first: Spot, spots: [Spot]) -> Shelf? {
+  var shelf = Shelf { roll: try @widest_roll(first.across_mm(), first.along_mm()) }
+  shelf.add(first)
+  roll_width_mm = @rolls[shelf.roll].width_mm
+  for spot in spots {
+    fits = spot.along_mm() <= shelf.length_mm and shelf.width_mm + spot.across_mm() <= roll_width_mm
+    if fits and not shelf.has(spot.piece) { shelf.add(spot) }
+  }
+
+  shelf
+}
