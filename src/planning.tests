@@ -175,6 +175,11 @@ test "the same three rules hold for long lists" {
   }
 }
 
+// This is rare. A search found this job, which fails without `retry_refused`.
+test "a refused print gets a gap that a later repacking opens" {
+  expect_allowance_used(long_job(1_035))
+}
+
 test "a long list of prints that tile the roll wastes nothing" {
   sizes: [(Str, Side, Side)] = [("matte", 200, 300), ("matte", 400, 600), ("matte", 150, 100)]
   prints = ranked(List.filled_by(180, at => sizes[at % 3]))
