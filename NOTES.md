@@ -35,3 +35,6 @@ SPEC.md is silent on these. Each has the answer that the program gives today.
   reserve can't cover it. A negative grant corrects a mistake, and can only take back what's unspent.
 - An order is final, and takes its paper at once. If no print is accepted, no order is saved.
 - A row goes on the narrowest roll that holds it, and of those on the one that's nearest its end.
+- A reprint is a copy of the spoiled row if a roll holds that, and is otherwise laid out again. It has
+  all of the row's prints or none. One that's waiting is only made when the printer asks again.
+- A row that was blamed on the photographer can later be blamed on the shop, but not the other way.

@@ -1,7 +1,7 @@
 // A cutting layout as clients see it.
 import json { Json }
 import ./planning { LeftOut, PlannedRow, Reason }
-import ./state { Row }
+import ./state { Row, Spoil, Status }
 import ./strips { Placement }
 
 // `across_mm` and `along_mm` are the paper that the print takes, with its border.
@@ -48,6 +48,9 @@ pub data RowView is Json {
   start_mm: Int,
   length_mm: Int,
   prints: List<PrintView>,
+  status: Status,
+  spoil: Spoil?,
+  reprint_of: Text?,
 }
 
 pub fn row_view(id: Str, row: Row) -> RowView {
@@ -58,6 +61,9 @@ pub fn row_view(id: Str, row: Row) -> RowView {
     start_mm: row.start_mm,
     length_mm: row.strip.length_mm,
     prints: row.strip.placements.map(print_view),
+    status: row.status,
+    spoil: row.spoil,
+    reprint_of: row.reprint_of,
   }
 }
 

@@ -1,4 +1,5 @@
 // Tests that find every route by themselves.
+import json
 import server/access_test { Customer }
 import server/request_search
 import server/scenarios
@@ -12,7 +13,12 @@ fn set_up_photographer(name: Str) -> Customer {
   _ = director.grant(photographer, 1_000)
   print = `{"title":"Dawn","paper":"matte","width_mm":200,"height_mm":300,"border_mm":5}`
   wanted = "\{\"prints\":[{print.replace("Dawn", name)}]}"
-  for path in ["/previews", "/orders"] { _ = photographer.client.post(path, wanted) }
+  _ = photographer.client.post("/previews", wanted)
+  for cause in ["shop", "photographer"] {
+    row = photographer.client.post("/orders", wanted).text_at("rows.0.id")
+    _ = director.client.post("/rows/{row}/spoil", json.object().put("cause", cause).finish())
+  }
+
   Customer {
     people: [photographer.client],
     staff: [director.client],
@@ -23,6 +29,8 @@ fn set_up_photographer(name: Str) -> Customer {
       "GET /reserve",
       "GET /exhibitors",
       "POST /exhibitors/*",
+      "/rows/*",
+      "GET /awaiting-reprint",
     ],
     leavers: [(spare, spare.new_request("POST", "/logout", ""))],
   }

@@ -70,20 +70,23 @@ data OrderView is Json {
   exhibitor: Text,
   at: Moment,
   charge_mm: Int,
-  rows: List<RowView>,
+  rows: List<RowView>,  // the layout that was charged for
   left_out: List<LeftOutView>,
+  reprints: List<RowView>,
 }
 
 fn view(state: State, id: Str) -> OrderView {
   order = error.found(state.orders.get(id))
-  rows = state.rows.all_with_key(it => it.order, id)
+  entries = state.rows.all_with_key(it => it.order, id).to_list()
+  rows = entries.map(((row_id, row)) => layouts.row_view(row_id, row))
   OrderView {
     id,
     exhibitor: order.exhibitor,
     at: order.at,
     charge_mm: order.charge_mm,
-    rows: rows.map(entry => layouts.row_view(entry.key(), entry.value())),
+    rows: rows.filter(row => row.reprint_of is none),
     left_out: order.left_out.map(layouts.left_out_view),
+    reprints: rows.filter(row => row.reprint_of is not none),
   }
 }
 
@@ -130,7 +133,7 @@ fn save(edit state: State, edit tx: Tx, layout: Layout) -> Text {
   (id, exhibitor) = (tx.new_id(), tx.user_id)
   state.orders.insert(id, Order { exhibitor, at: tx.now, charge_mm: 0, left_out: layout.left_out })
   for planned in layout.rows {
-    state.cut(tx.new_id(), planned, id, exhibitor)
+    state.cut(tx.new_id(), planned, id)
     charge(edit state, id, planned.strip.length_mm)
   }
 

@@ -38,6 +38,21 @@ pub fn plan(prints: [Print], rolls: [(Text, Roll)], budget_mm: Int) -> Layout {
   Layout { rows, left_out }
 }
 
+// Lays out all of a spoiled strip's prints again, or returns none if they don't all fit.
+pub fn plan_reprint(strip: Strip, rolls: [(Text, Roll)], budget_mm: Int) -> List<PlannedRow>? {
+  if budget_mm < 0 { return none }
+
+  // A copy of the strip is tried first, since planning a crowded one afresh may not find it again.
+  fitting = rolls.filter(((_, roll)) => strip.suits(roll) and strip.length_mm <= roll.left_mm())
+  if strip.length_mm <= budget_mm
+      and fitting.min_by(((_, roll)) => (roll.width_mm, roll.left_mm())) is some((id, _)) {
+    return [PlannedRow { roll: id, strip }]
+  }
+
+  layout = plan(strip.placements.map(placed => placed.print), rolls, budget_mm)
+  if layout.left_out.is_empty() { layout.rows } else { none }
+}
+
 fn strip_of(shelf: Shelf, prints: [Print]) -> Strip {
   claim every placed in result.placements { prints.has(placed.print) }
 

@@ -24,24 +24,41 @@ pub OrderIndexes is store.Indexes<Text, Order> {
   fn add_keys(edit self, _id: Text, order: Order) { @exhibitor.add(order.exhibitor) }
 }
 
-// A strip in its place on a roll.
-pub data Row { order: Text, exhibitor: Text, roll: Text, start_mm: Size, strip: Strip }
+// The last two are for a row that the print shop spoiled.
+pub type Status = good | spoiled_by_photographer | awaiting_reprint | reprinted
+pub data Spoil { note: Note, recorded_by: Text, at: Moment }
+
+// A strip in its place on a roll. `reprint_of` is the id of the spoiled row that it replaces.
+pub data Row {
+  order: Text,
+  roll: Text,
+  start_mm: Size,
+  strip: Strip,
+  reprint_of: Text? = none,
+  status: Status = :good,
+  spoil: Spoil? = none,
+}
 
 fn Row.end_mm(self) -> Int { @start_mm + @strip.length_mm }
 
-// Whether the row is on its prints' paper, and within the part of the roll that's counted as used.
-fn Row.lies_on(self, roll: Roll) -> Bool {
-  @strip.width_mm <= roll.width_mm
-    and @end_mm() <= roll.used_mm
-    and @strip.placements.all(placed => placed.print.paper == roll.paper)
+fn Row.charged_mm(self) -> Int {
+  if @reprint_of is none { @strip.length_mm } else { 0 }
 }
 
-pub data RowIndexes { order: store.Index<Text>, roll: store.Index<Text> }
+fn Row.reprinted_mm(self) -> Int {
+  if @reprint_of is none { 0 } else { @strip.length_mm }
+}
+
+// Whether the row is on its prints' paper, and within the part of the roll that's counted as used.
+fn Row.lies_on(self, roll: Roll) -> Bool { @strip.suits(roll) and @end_mm() <= roll.used_mm }
+
+pub data RowIndexes { order: store.Index<Text>, roll: store.Index<Text>, status: store.Index<Text> }
 
 pub RowIndexes is store.Indexes<Text, Row> {
   fn add_keys(edit self, _id: Text, row: Row) {
     @order.add(row.order)
     @roll.add(row.roll)
+    @status.add(row.status.name)
   }
 }
 
@@ -62,11 +79,11 @@ pub const database = saved_state.Database<State>.new()
 
 // Takes the next stretch of a roll for a row. The caller pays for it. If the planner has proposed
 // a row that doesn't fit, this panics, and so nothing is saved.
-pub fn State.cut(edit self, id: Str, planned: PlannedRow, order: Str, exhibitor: Str) {
+pub fn State.cut(edit self, id: Str, planned: PlannedRow, order: Str, reprint_of: Text? = none) {
   claim if (old self).is_cut_cleanly() { @is_cut_cleanly() }
 
   var roll = @rolls.get(planned.roll) else panic("a roll is never removed")
-  row = Row { order, exhibitor, roll: planned.roll, start_mm: roll.used_mm, strip: planned.strip }
+  row = Row { order, roll: planned.roll, start_mm: roll.used_mm, strip: planned.strip, reprint_of }
   roll.used_mm = row.end_mm()
   if not row.lies_on(roll) { panic("a planned row fits its roll") }
   @rolls.put(planned.roll, roll)
@@ -122,7 +139,7 @@ pub State is saved_state.Stored {
     is_order_exact = rows.totals_match(
       before.rows,
       key: row => row.order,
-      amount: row => row.strip.length_mm,
+      amount: row => row.charged_mm(),
       totals: orders,
       totals_before: before.orders,
       total: order => order.charge_mm,
@@ -148,9 +165,33 @@ pub State is saved_state.Stored {
     orders_are_own = tx.keeps_rule("an order is placed by its exhibitor, and is final", is_own)
     proved require orders_are_own
 
+    reprinted = rows.total_change(before.rows, row => row.reprinted_mm())
+    added = rolls.total_change(before.rolls, roll => roll.length_mm)
+    granted = allowances.total_change(before.allowances, allowance => allowance.granted_mm)
+    is_from_reserve = reserved == added - granted - reprinted
+    reserve_pays = tx.keeps_rule("the reserve pays for grants and reprints", is_from_reserve)
+    proved require reserve_pays
+
+    is_free = reprinted == 0 or allowances.all_changes(before.allowances, (_, _, _) => false)
+    reprints_are_free = tx.keeps_rule("a reprint leaves every allowance as it was", is_free)
+    proved require reprints_are_free
+
+    is_owed = rows.all_changes(before.rows, (_, was, now) => {
+      if was is some(earlier) { return earlier.status is not :reprinted }
+      spoiled = now?.reprint_of else return true
+      before.rows.get(spoiled) is some(row)
+        and row.status is not :reprinted
+        and rows.get(spoiled)?.status == :reprinted
+    })
+
+    tx.guard_rule("a row is reprinted once", is_owed)
+
     is_on_new_paper = rows.all_changes(before.rows, (_, was, now) => {
       row = now else return false
-      if was is some(earlier) { return earlier == row }
+      if was is some(earlier) {
+        return row == Row { ..earlier, status: row.status, spoil: row.spoil }
+      }
+
       before.rolls.get(row.roll) is some(roll_before)
         and rolls.get(row.roll) is some(roll)
         and row.start_mm >= roll_before.used_mm
@@ -163,6 +204,10 @@ pub State is saved_state.Stored {
     if not tx.skips_proof {
       proved require if before.is_cut_cleanly() { after.is_cut_cleanly() }
     }
+
+    is_printer = tx.role >= Role.printer.rank
+    only_staff_spoil = rows.all_old_rows(before.rows, _ => is_printer)
+    tx.guard_rule("only the printer or a curator records a spoiled row", only_staff_spoil)
 
     is_curator = tx.role >= Role.curator.rank
     only_curators_stock = rolls.all_changes(

@@ -18,8 +18,12 @@ fn festival() -> State {
 }
 
 // Returns the name of the first rule that the edit breaks.
-fn broken_by(user_id: Str, role: Role, make_edit: fn(edit State)) -> Text? {
-  before = festival()
+fn broken_by(
+  user_id: Str,
+  role: Role,
+  make_edit: fn(edit State),
+  before: State = festival(),
+) -> Text? {
   var after = copy before, tx = saved_state.fake_tx(user_id, Moment.epoch(), role.rank)
   make_edit(edit after)
   saved_state.run_rules(before, after, edit tx)
@@ -60,12 +64,16 @@ test "only a curator adds a roll or changes what's granted" {
     == "only a curator changes what's granted"
 }
 
-// Saves an order of Awa's that has one row, 100 mm long.
-fn order(edit state: State, charge_mm: Int = 100) {
+fn planned_row() -> PlannedRow {
   print = Print { rank: 1, title: "", paper: "matte", width_mm: 600, height_mm: 100, border_mm: 0 }
   var strip = Strip()
   strip.add(print, false)
-  state.cut("row", PlannedRow { roll: "roll", strip }, "order", "awa")
+  PlannedRow { roll: "roll", strip }
+}
+
+// Saves an order of Awa's that has one row, 100 mm long.
+fn order(edit state: State, charge_mm: Int = 100) {
+  state.cut("row", planned_row(), "order")
   state.orders.put("order", Order { exhibitor: "awa", at: Moment.epoch(), charge_mm, left_out: [] })
   charge(edit state, charge_mm)
   state.reserve_mm -= 100
@@ -96,4 +104,38 @@ test "a row is cut from new paper, and stays as it was cut" {
   })
 
   expect broken == "a row is cut from new paper, and stays as it was cut"
+}
+
+fn reprint(edit state: State, id: Str) {
+  _ = state.rows.update("row", row => { row.status = :reprinted })
+  state.cut(id, planned_row(), "order", reprint_of: "row")
+  state.reserve_mm -= 100
+}
+
+test "the reserve pays for reprints, once, when staff record them" {
+  var before = festival()
+  order(edit before)
+  expect broken_by("moussa", :printer, state => reprint(edit state, "first"), before) is none
+  expect broken_by("awa", :photographer, state => reprint(edit state, "first"), before)
+    == "only the printer or a curator records a spoiled row"
+
+  from_allowance = broken_by("kadi", :curator, state => {
+    reprint(edit state, "first")
+    grant(edit state, -100)
+  }, before)
+
+  expect from_allowance == "a reprint leaves every allowance as it was"
+
+  reprint(edit before, "first")
+  expect broken_by("moussa", :printer, state => reprint(edit state, "second"), before)
+    == "a row is reprinted once"
+}
+
+test "the reserve pays for nothing but grants and reprints" {
+  broken = broken_by("kadi", :curator, state => {
+    _ = state.rolls.update("roll", roll => { roll.used_mm += 1 })
+    state.reserve_mm -= 1
+  })
+
+  expect broken == "the reserve pays for grants and reprints"
 }

@@ -1,6 +1,6 @@
 // Prints, and how they lie side by side in one strip across a roll.
 import server/store
-import ./paper { Side }
+import ./paper { Roll, Side }
 
 pub type Border = Int where 0 <= it <= 10_000
 
@@ -60,6 +60,11 @@ pub type Strip {
 pub Strip is store.Row
 
 pub fn Strip.new() -> Strip { Strip {} }
+
+// Whether the roll is wide enough, and is of the paper that the prints ask for.
+pub fn Strip.suits(self, roll: Roll) -> Bool {
+  @width_mm <= roll.width_mm and @placements.all(placed => placed.print.paper == roll.paper)
+}
 
 // Puts the print to the right of the others.
 pub fn Strip.add(edit self, take print: Print, is_turned: Bool) {

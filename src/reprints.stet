@@ -1,0 +1,101 @@
+// Spoiled rows, and their reprints.
+import error
+import json { Json }
+import server/http { Request, Response }
+import server/saved_state { Tx }
+import server/verbs { Verbs }
+import ./access { Printer }
+import ./layouts { RowView }
+import ./paging { Page, Wanted }
+import ./planning
+import ./state { Note, Spoil, State, Status, database }
+
+pub fn add_routes(edit router: http.Router<Text>) {
+  router.read("GET /awaiting-reprint", list_waiting)
+  router.with(http.Options { cpu: 1s }, group => {
+    group.write("POST /rows/:id/spoil", spoil)
+    group.write("POST /rows/:id/reprint", retry)
+  })
+}
+
+type Cause = shop | photographer
+
+// Returns none if the row can't be recorded as spoiled by this cause. Blame that was put on the
+// photographer can be moved to the shop, but not the other way.
+table status_after(status: Status, cause: Cause) -> Status? {
+  :good                             | :photographer => :spoiled_by_photographer
+  :good or :spoiled_by_photographer | :shop         => :awaiting_reprint
+  _                                 | _             => none
+}
+
+data Report is Json { cause: Cause, note: Note = "" }
+data Outcome is Json { row: RowView, reprints: List<RowView> }
+
+// The row is recorded as spoiled even if there's no paper to reprint it.
+fn spoil(printer: Printer, request: Request, id: Str, report: Report) -> Response {
+  database.write(request, printer.caller, (state, tx) => {
+    var row = error.found(state.rows.get(id))
+    row.status = status_after(row.status, report.cause)
+      else fail error.conflict("that row is already recorded as spoiled", code: "already_spoiled")
+    row.spoil = Spoil { note: report.note, recorded_by: tx.user_id, at: tx.now }
+    state.rows.put(id, row)
+    reprints = if report.cause is :shop { reprint(edit state, edit tx, id) } else { List<Text>() }
+    outcome(state, id, reprints)
+  })
+}
+
+fn retry(printer: Printer, request: Request, id: Str) -> Response {
+  database.write(request, printer.caller, (state, tx) => {
+    reprints = reprint(edit state, edit tx, id)
+    if reprints.is_empty() {
+      fail error.conflict("the reserve or the rolls can't cover it yet", code: "no_paper")
+    }
+
+    outcome(state, id, reprints)
+  })
+}
+
+// Cuts all of a spoiled row's prints again, and returns the new rows' ids. If there isn't paper for
+// all of them, it changes nothing and returns no ids.
+fn reprint(edit state: State, edit tx: Tx, id: Str) -> List<Text> {
+  claim identical(state.allowances, old state.allowances)
+  claim identical(state.orders, old state.orders)
+
+  var row = error.found(state.rows.get(id)), reprints = List<Text>()
+  if row.status is not :awaiting_reprint {
+    fail error.conflict("that row isn't awaiting a reprint", code: "not_awaiting_reprint")
+  }
+
+  layout =
+    planning.plan_reprint(row.strip, state.rolls.all().to_list(), state.reserve_mm) else return []
+  row.status = :reprinted
+  state.rows.put(id, row)
+  for planned in layout {
+    if planned.strip.length_mm > state.reserve_mm {
+      panic("a reprint is planned within the reserve")
+    }
+
+    new_id = tx.new_id()
+    state.cut(new_id, planned, row.order, reprint_of: id)
+    state.reserve_mm -= planned.strip.length_mm
+    reprints.push(new_id)
+  }
+
+  reprints
+}
+
+fn outcome(state: State, id: Str, reprints: [Text]) -> Response {
+  views = reprints.map(new_id => view(state, new_id))
+  http.json_of(200, Outcome { row: view(state, id), reprints: views })
+}
+
+fn view(state: State, id: Str) -> RowView {
+  layouts.row_view(id, state.rows.get(id) else panic("a row is never removed"))
+}
+
+fn list_waiting(_: Printer, request: Request, wanted: Wanted) -> Page<RowView> {
+  database.read(request, state => {
+    rows = state.rows.all_with_key(it => it.status, Status.awaiting_reprint.name)
+    paging.reply(rows.page(wanted.from, wanted.limit, layouts.row_view))
+  })
+}
