@@ -38,3 +38,5 @@ SPEC.md is silent on these. Each has the answer that the program gives today.
 - A reprint is a copy of the spoiled row if a roll holds that, and is otherwise laid out again. It has
   all of the row's prints or none. One that's waiting is only made when the printer asks again.
 - A row that was blamed on the photographer can later be blamed on the shop, but not the other way.
+- Correcting a roll's length moves the reserve by as much, even below zero. Allowances stay as they
+  are, and grants and reprints wait until the reserve covers them.

@@ -7,24 +7,39 @@ import ./scenes { signed_in, sign_up, with_server }
 
 with scenarios
 
+// Sends each route a request that works, which the tests then copy and vary.
 fn set_up_photographer(name: Str) -> Customer {
   (photographer, spare, director) = (sign_up(name), signed_in(name).client, signed_in("director"))
-  _ = director.add_roll("matte", 610, 2_000)
-  _ = director.grant(photographer, 1_000)
-  print = `{"title":"Dawn","paper":"matte","width_mm":200,"height_mm":300,"border_mm":5}`
-  wanted = "\{\"prints\":[{print.replace("Dawn", name)}]}"
+  _ = director.set_role(sign_up("{name}-printer"), "printer")
+  roll = director.add_roll("{name} matte", 610, 420).text_at("id")
+  _ = director.grant(photographer, 420)
+
+  print = json.object()
+    .put("title", name)
+    .put("paper", "{name} matte")
+    .put("width_mm", 200)
+    .put("height_mm", 300)
+    .put("border_mm", 5)
+    .finish()
+  wanted = "\{\"prints\":[{print}]}"
   _ = photographer.client.post("/previews", wanted)
-  for cause in ["shop", "photographer"] {
-    row = photographer.client.post("/orders", wanted).text_at("rows.0.id")
-    _ = director.client.post("/rows/{row}/spoil", json.object().put("cause", cause).finish())
+  rows = [0, 1].map(_ => photographer.client.post("/orders", wanted).text_at("rows.0.id"))
+
+  // The roll is used up, so both reprints wait. Then there's paper, and one of them is made.
+  for row in rows {
+    _ = director.client.post("/rows/{row}/spoil", `{"cause":"shop","note":"a"}`)
   }
+
+  _ = director.correct_roll(roll, 10_000)
+  _ = director.client.post("/rows/{rows[0]}/reprint", "")
+  _ = director.grant(photographer, 1_000)
 
   Customer {
     people: [photographer.client],
     staff: [director.client],
     staff_only: [
       "POST /rolls",
-      "GET /rolls/:id/rows",
+      "/rolls/:id/*",
       "/members/*",
       "GET /reserve",
       "GET /exhibitors",

@@ -3,7 +3,7 @@ import unicode
 
 // The upper limits are far past any real printer: 100 m for a side, and 10 km for a roll.
 pub type Side = Int where 1 <= it <= 100_000
-pub type RollLength = Int where 1 <= it <= 10_000_000
+pub type RollLength = Int where 0 <= it <= 10_000_000
 
 // Rows are cut from the start of a roll, so the next one begins at `used_mm`.
 pub data Roll { paper: Text, width_mm: Side, length_mm: Int, used_mm: Int = 0 }

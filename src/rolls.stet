@@ -14,14 +14,22 @@ const max_rolls = 1_000
 pub fn add_routes(edit router: http.Router<Text>) {
   router.read("GET /rolls", list)
   router.write("POST /rolls", add)
+  router.write("PUT /rolls/:id/length", correct_length)
   router.read("GET /rolls/:id/rows", list_rows)
 }
 
-data RollView is Json { id: Text, paper: Text, width_mm: Int, length_mm: Int, left_mm: Int }
+data RollView is Json {
+  id: Text,
+  paper: Text,
+  width_mm: Int,
+  length_mm: Int,
+  used_mm: Int,
+  left_mm: Int,
+}
 
 fn view(id: Str, roll: Roll) -> RollView {
-  Roll { paper, width_mm, length_mm, .. } = roll
-  RollView { id, paper, width_mm, length_mm, left_mm: roll.left_mm() }
+  Roll { paper, width_mm, length_mm, used_mm } = roll
+  RollView { id, paper, width_mm, length_mm, used_mm, left_mm: roll.left_mm() }
 }
 
 data RollList is Json { items: List<RollView> }
@@ -46,6 +54,24 @@ fn add(curator: Curator, request: Request, new: NewRoll) -> Response {
     state.rolls.insert(id, roll)
     state.reserve_mm += roll.length_mm
     Created(view(id, roll)).respond()
+  })
+}
+
+data NewLength is Json { length_mm: RollLength }
+
+// For a roll that's damaged, or was entered wrongly. Paper that's gone has to be recorded, or rows
+// would be planned past the roll's real end, so this alone may take the reserve below zero.
+fn correct_length(curator: Curator, request: Request, id: Str, new: NewLength) -> Response {
+  database.write(request, curator, (state, _) => {
+    var roll = error.found(state.rolls.get(id))
+    if new.length_mm < roll.used_mm {
+      fail error.conflict("rows already take {roll.used_mm} mm of it", code: "already_used")
+    }
+
+    state.reserve_mm += new.length_mm - roll.length_mm
+    roll.length_mm = new.length_mm
+    state.rolls.put(id, roll)
+    http.json_of(200, view(id, roll))
   })
 }
 

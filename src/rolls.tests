@@ -34,3 +34,24 @@ test "the printer gets a roll's rows in the order that they're cut" {
     expect awa.client.get("/rolls/{roll}/rows").status() == 403
   })
 }
+
+test "a roll that turns out short costs the reserve, and takes no rows past its new end" {
+  with_server(() => {
+    director = signed_in("director")
+    roll = director.add_roll("matte", 610, 1_500).text_at("id")
+    awa = exhibitor("awa", 1_000)
+    row = awa.order([(600, 400)]).text_at("rows.0.id")
+    expect awa.correct_roll(roll, 9_000).status() == 403
+    expect director.correct_roll(roll, 399).text_at("error") == "already_used"
+
+    expect director.correct_roll(roll, 850).int_at("left_mm") == 450
+    expect director.reserve_mm() == -150 and awa.left_mm() == 600
+    expect awa.order([(600, 451)]).text_at("left_out.0.reason") == "out_of_paper"
+
+    // Nothing more is spent from a reserve that's short.
+    expect director.grant(awa, 1).text_at("error") == "reserve_too_short"
+    spoiled = director.client.post("/rows/{row}/spoil", `{"cause":"shop"}`)
+    expect spoiled.text_at("row.status") == "awaiting_reprint"
+    expect director.grant(awa, -100).status() == 201 and director.reserve_mm() == -50
+  })
+}

@@ -58,3 +58,7 @@ pub fn list_of(sizes: [(Int, Int)]) -> Text {
 }
 
 pub fn Person.order(self, sizes: [(Int, Int)]) -> Reply { @client.post("/orders", list_of(sizes)) }
+
+pub fn Person.correct_roll(self, roll: Str, length_mm: Int) -> Reply {
+  @client.put("/rolls/{roll}/length", json.object().put("length_mm", length_mm).finish())
+}

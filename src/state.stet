@@ -69,7 +69,8 @@ pub type State {
   pub orders: store.Table<Text, Order, store.InMemory, OrderIndexes> = store.Table(),
   pub rows: store.Table<Text, Row, store.InMemory, RowIndexes> = store.Table(),
 
-  // The paper on the rolls that isn't in anyone's allowance.
+  // The paper on the rolls that isn't in anyone's allowance. It's negative if paper that had been
+  // granted turned out not to be there.
   pub reserve_mm: Int = 0,
 }
 
@@ -129,10 +130,6 @@ pub State is saved_state.Stored {
     paper_adds_up = tx.keeps_rule("no paper appears or vanishes", stocked == promised + reserved)
     proved require paper_adds_up
 
-    is_covered = reserve_mm >= 0 or reserved >= 0
-    reserve_is_covered = tx.keeps_rule("the reserve is never overspent", is_covered)
-    proved require reserve_is_covered
-
     grants_stay = tx.keeps_rule("a grant is final", grants.all_old_rows(before.grants, _ => false))
     proved require grants_stay
 
@@ -171,6 +168,10 @@ pub State is saved_state.Stored {
     is_from_reserve = reserved == added - granted - reprinted
     reserve_pays = tx.keeps_rule("the reserve pays for grants and reprints", is_from_reserve)
     proved require reserve_pays
+
+    is_covered = reserve_mm >= 0 or granted + reprinted <= 0
+    reserve_is_covered = tx.keeps_rule("the reserve is never overspent", is_covered)
+    proved require reserve_is_covered
 
     is_free = reprinted == 0 or allowances.all_changes(before.allowances, (_, _, _) => false)
     reprints_are_free = tx.keeps_rule("a reprint leaves every allowance as it was", is_free)
@@ -214,7 +215,7 @@ pub State is saved_state.Stored {
       before.rolls,
       (_, was, now) => is_curator or was?.length_mm == now?.length_mm,
     )
-    tx.guard_rule("only a curator adds a roll", only_curators_stock)
+    tx.guard_rule("only a curator adds a roll or corrects its length", only_curators_stock)
 
     only_curators_grant = allowances.all_changes(
       before.allowances,

@@ -59,7 +59,8 @@ test "a grant is final" {
 
 test "only a curator adds a roll or changes what's granted" {
   expect broken_by("kadi", :curator, add_roll) is none
-  expect broken_by("moussa", :printer, add_roll) == "only a curator adds a roll"
+  expect broken_by("moussa", :printer, add_roll)
+    == "only a curator adds a roll or corrects its length"
   expect broken_by("moussa", :printer, state => grant(edit state, -1))
     == "only a curator changes what's granted"
 }
