@@ -1,31 +1,112 @@
-// Runs the built server, for what a simulation can't show: real sockets and files, and speed.
-// PROGRAM is the server's path, and URL is the address that it will listen on.
+// Runs the built server, for what a simulation can't show: real sockets and files, and the largest
+// order on the most rolls. PROGRAM is the server's path, and URL is where it will listen.
 import exec
 import json { Json }
+import random
 import settings
 import web
 
+const password = "a long password"
+const max_rolls = 1_000
+const max_prints = 200
+
 data Login is Json { name: Text, password: Text }
 data Session is Json { id: Text, token: Text }
+data Roll is Json { paper: Text, width_mm: Int, length_mm: Int }
+data Saved is Json { id: Text }
+data Print is Json { title: Text, paper: Text, width_mm: Int, height_mm: Int, border_mm: Int }
+data Row is Json { id: Text, length_mm: Int, prints: List<Print> }
+data Order is Json { id: Text, charge_mm: Int, rows: List<Row> }
+data Outcome is Json { reprints: List<Row> }
+data Allowance is Json { charged_mm: Int }
 
 // Starts the server, and waits until it says that it's ready.
 fn start() -> exec.Child {
   program = settings.program("PROGRAM") else panic("PROGRAM isn't set")
-  options = exec.Start { output: :pipe, error: :inherit, overrides: exec.any_environment() }
+  options = exec.Start {
+    output: :pipe,
+    env: [
+      exec.Variable { name: "DIRECTOR_NAME", value: "director" },
+      exec.Variable { name: "DIRECTOR_PASSWORD", value: password },
+    ],
+    overrides: exec.any_environment(),
+  }
+
   :started(server) = exec.start(program, options) else panic("the server didn't start")
   if Exec.stream(server, :output)?.next() is none { panic("the server didn't start") }
   server
 }
 
-fn main() {
-  url = settings.url("URL") else panic("URL isn't set")
-  api = web.Client { site: web.site(url) }
-  var server = start()
-  login = json.encode(Login { name: "awa", password: "a long password" })
-  joined = api.post_json<Session>("/join", login)
+data Person { id: Text, api: web.Client }
 
+fn enter(path: Url, name: Str) -> Person {
+  url = settings.url("URL") else panic("URL isn't set")
+  var api = web.Client { site: web.site(url) }
+  session = api.post_json<Session>(path, json.encode(Login { name, password }))
+  api.auth = web.bearer_from_secret(copy session.token, url)
+  Person { id: session.id, api }
+}
+
+// Each paper is hard on the planner in its own way.
+fn stock() -> List<Roll> {
+  var rolls: List<Roll> = [
+    Roll { paper: "plain", width_mm: 1_118, length_mm: 10_000_000 },
+    Roll { paper: "huge", width_mm: 100_000, length_mm: 10_000_000 },
+  ]
+
+  for i in 0..5 {
+    rolls.push(Roll { paper: "scarce", width_mm: 1_000 + i, length_mm: 600 })
+  }
+
+  while rolls.size < max_rolls {
+    rolls.push(Roll { paper: "ends", width_mm: 300 + rolls.size, length_mm: 700 })
+  }
+
+  rolls
+}
+
+fn longest_list(paper: Str) -> Text {
+  var rng = random.new(1)
+  prints = List.filled_by(max_prints, _ => {
+    (width_mm, height_mm) = (200 + rng.below(300), 200 + rng.below(400))
+    Print { title: "é".repeat(100), paper, width_mm, height_mm, border_mm: 5 }
+  })
+
+  json.object().put("prints", prints).finish()
+}
+
+fn main() {
+  var server = start()
+  (director, awa) = (enter("/login", "director"), enter("/join", "awa"))
+  for roll in stock() {
+    _ = director.api.post_json<Saved>("/rolls", json.encode(roll))
+  }
+
+  _ = director.api.post_json<Saved>("/exhibitors/{awa.id}/grants", `{"length_mm":10000000}`)
+
+  var orders = List<Order>()
+  for paper in ["plain", "huge", "scarce", "ends"] {
+    began = Clock.monotonic()
+    order = awa.api.post_json<Order>("/orders", longest_list(paper))
+    accepted = order.rows.sum(row => row.prints.size)
+    Console.print("{paper}: {accepted} prints, {order.charge_mm} mm, {Clock.monotonic() - began}")
+    if order.charge_mm != order.rows.sum(row => row.length_mm) { panic("the charge is wrong") }
+    if paper != "scarce" and accepted != max_prints { panic("a print is left out") }
+    orders.push(order)
+  }
+
+  crowded = orders[1].rows[0]
+  outcome = director.api.post_json<Outcome>("/rows/{crowded.id}/spoil", `{"cause":"shop"}`)
+  if outcome.reprints.flat_map(row => row.prints) != crowded.prints { panic("the reprint differs") }
+
+  // It's all really on the disk.
   _ = exec.stop(server, :kill, 0s)
   server = start()
-  if api.post_json<Session>("/login", login).id != joined.id { panic("the account is lost") }
+  for order in orders {
+    if awa.api.get_json<Order>("/orders/{order.id}") != order { panic("an order is lost") }
+  }
+
+  charged_mm = awa.api.get_json<Allowance>("/exhibitors/{awa.id}").charged_mm
+  if charged_mm != orders.sum(order => order.charge_mm) { panic("the allowance is wrong") }
   if exec.stop(server, :term, 10s) is not :exited(0) { panic("the server didn't stop cleanly") }
 }
