@@ -23,7 +23,10 @@ pub fn plan(prints: [Print], rolls: [(Text, Roll)], budget_mm: Int) -> Layout {
 
   var draft = Draft(prints, rolls, budget_mm)
   for at, print in prints {
-    if draft.offer(at, print) { draft.retry_refused(prints) }
+    draft.offer(at, print)
+
+    // While everything fits, rows stay on the widest rolls, where later prints can join them.
+    if at == prints.size - 1 or not draft.refused.is_empty() { draft.settle(prints) }
   }
 
   var rows = List<PlannedRow>()
@@ -94,26 +97,33 @@ fn Draft.packing(self, print: Print) -> edit Packing {
   @by_paper.get(print.paper) else panic("each paper in the list has a packing")
 }
 
-// Returns whether the print is accepted.
-fn Draft.offer(edit self, at: Int, print: Print) -> Bool {
+fn Draft.offer(edit self, at: Int, print: Print) {
   grown = @packing(print).with_piece(piece_of(at, print)) else {
     @refused.push((at, :out_of_paper))
-    return false
+    return
   }
 
   extra_mm = grown.length_mm - @packing(print).length_mm
   if extra_mm > @left_mm {
     @refused.push((at, :over_allowance))
-    return false
+    return
   }
 
   @left_mm -= extra_mm
   @by_paper[print.paper] = grown
-  true
 }
 
-// A long list's packing isn't always the shortest, so repacking it can open up room. That room goes
-// to the prints that were refused, before any that rank lower are offered.
+// A long list's packing isn't always the best, so repacking it or moving its rows to narrower rolls
+// can open up room. That goes to the refused prints, before any that rank lower are offered.
+fn Draft.settle(edit self, prints: [Print]) {
+  loop {
+    for _, edit packing in @by_paper { packing.spare_wide_rolls() }
+    refused_before = @refused.size
+    @retry_refused(prints)
+    if @refused.size == refused_before { return }
+  }
+}
+
 fn Draft.retry_refused(edit self, prints: [Print]) {
   for (at, reason) in replace(edit @refused, []) {
     print = prints[at]
@@ -138,13 +148,11 @@ fn lasting_reason(print: Print, rolls: [(Text, Roll)]) -> Reason? {
   if min(print.across_mm(false), print.across_mm(true)) > widest_mm { :too_wide } else { none }
 }
 
-// Returns the finished rows, each with its roll.
+// Returns the rows, each with its roll.
 fn Draft.shelves(self) -> List<(Int, Shelf)> {
   var shelves = List<(Int, Shelf)>()
   for _, packing in @by_paper {
-    var finished = copy packing
-    finished.spare_wide_rolls()
-    for shelf in finished.shelves { shelves.push((finished.rolls[shelf.roll].id, shelf)) }
+    for shelf in packing.shelves { shelves.push((packing.rolls[shelf.roll].id, shelf)) }
   }
 
   shelves

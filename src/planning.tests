@@ -123,13 +123,18 @@ fn expect_ranks_kept(job: Job) {
   }
 }
 
-// No print that's left out would fit beside a row for nothing, and none that's said to be over the
-// allowance could have had a row of its own.
+// No print that's left out would fit beside a row for nothing, or could have had a row of its own
+// on what's left of the rolls and the allowance.
 fn expect_allowance_used(job: Job) {
   (layout, rolls) = (plan(job.prints(), job.rolls(), job.budget), Map.of_pairs(job.rolls()))
-  for LeftOut { print, reason } in layout.left_out {
+  for LeftOut { print, .. } in layout.left_out {
     (a, b) = (print.width_mm + 2 * print.border_mm, print.height_mm + 2 * print.border_mm)
-    if reason is :over_allowance { expect max(a, b) > job.budget - layout.length_mm() }
+    for id, stocked in rolls {
+      if stocked.paper != print.paper { continue }
+      used = layout.rows.sum(row => if row.roll == id { row.strip.length_mm } else { 0 })
+      length = min(stocked.length_mm - used, job.budget - layout.length_mm())
+      expect (a > stocked.width_mm or b > length) and (b > stocked.width_mm or a > length)
+    }
 
     for row in layout.rows {
       stocked = rolls.get(row.roll) else panic("the roll is one of the job's")
@@ -175,9 +180,13 @@ test "the same three rules hold for long lists" {
   }
 }
 
-// This is rare. A search found this job, which fails without `retry_refused`.
+// These two are rare. A search of many jobs found them.
 test "a refused print gets a gap that a later repacking opens" {
   expect_allowance_used(long_job(1_035))
+}
+
+test "a refused print gets the paper that's freed by moving rows to a narrower roll" {
+  expect_allowance_used(long_job(651))
 }
 
 test "a long list of prints that tile the roll wastes nothing" {
