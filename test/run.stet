@@ -95,6 +95,14 @@ fn main() {
     orders.push(order)
   }
 
+  // Most of this list is over the allowance, and each such print is tried again at every step.
+  seydou = enter("/join", "seydou")
+  _ = director.api.post_json<Saved>("/exhibitors/{seydou.id}/grants", `{"length_mm":8000}`)
+  began = Clock.monotonic()
+  partial = seydou.api.post_json<Order>("/orders", longest_list("ends"))
+  Console.print("ends, on a small allowance: {partial.charge_mm} mm, {Clock.monotonic() - began}")
+  if not (7_500 <= partial.charge_mm <= 8_000) { panic("the allowance isn't used as it should be") }
+
   crowded = orders[1].rows[0]
   outcome = director.api.post_json<Outcome>("/rows/{crowded.id}/spoil", `{"cause":"shop"}`)
   if outcome.reprints.flat_map(row => row.prints) != crowded.prints { panic("the reprint differs") }
