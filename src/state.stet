@@ -124,6 +124,7 @@ pub State is saved_state.Stored {
     // A new table won't compile until it's listed here.
     State { rolls, allowances, grants, orders, rows, reserve_mm } = after
 
+    // The accounts. Each total moves by as much as the rows that it adds up.
     stocked = rolls.total_change(before.rolls, roll => roll.left_mm())
     promised = allowances.total_change(before.allowances, allowance => allowance.left_mm())
     reserved = i128(reserve_mm) - i128(before.reserve_mm)
@@ -162,6 +163,7 @@ pub State is saved_state.Stored {
     orders_are_own = tx.keeps_rule("an order is placed by its exhibitor, and is final", is_own)
     proved require orders_are_own
 
+    // The reserve and reprints.
     reprinted = rows.total_change(before.rows, row => row.reprinted_mm())
     added = rolls.total_change(before.rolls, roll => roll.length_mm)
     granted = allowances.total_change(before.allowances, allowance => allowance.granted_mm)
@@ -187,6 +189,7 @@ pub State is saved_state.Stored {
 
     tx.guard_rule("a row is reprinted once", is_owed)
 
+    // Where rows lie.
     is_on_new_paper = rows.all_changes(before.rows, (_, was, now) => {
       row = now else return false
       if was is some(earlier) {
@@ -206,6 +209,7 @@ pub State is saved_state.Stored {
       proved require if before.is_cut_cleanly() { after.is_cut_cleanly() }
     }
 
+    // Who may make the change. Routes refuse first, so these catch one that forgets to.
     is_printer = tx.role >= Role.printer.rank
     only_staff_spoil = rows.all_old_rows(before.rows, _ => is_printer)
     tx.guard_rule("only the printer or a curator records a spoiled row", only_staff_spoil)
