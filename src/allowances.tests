@@ -21,6 +21,23 @@ test "a share and extra length move from the reserve to the exhibitor" {
   })
 }
 
+test "each exhibitor's list has their own grants, and none that was refused" {
+  with_server(() => {
+    (director, awa, seydou) = (signed_in("director"), sign_up("awa"), sign_up("seydou"))
+    _ = director.add_roll("matte", 610, 1_000)
+    for length_mm in [600, 900, -100, -900] {
+      for person in [awa, seydou] { _ = director.grant(person, length_mm) }
+    }
+
+    listed = awa.client.get("/exhibitors/{awa.id}/grants?limit=1")
+    rest = awa.client.get("/exhibitors/{awa.id}/grants?from={listed.text_at("next")}")
+    expect listed.int_at("items.0.length_mm") == 600 and rest.int_at("items.0.length_mm") == -100
+    expect rest.int_at("items.size") == 1
+    expect awa.client.get("/exhibitors/{awa.id}").int_at("granted_mm") == 500
+    expect seydou.client.get("/exhibitors/{seydou.id}/grants").int_at("items.size") == 0
+  })
+}
+
 test "a curator can't grant paper that isn't there, or take back more than is left" {
   with_server(() => {
     (director, awa) = (signed_in("director"), sign_up("awa"))

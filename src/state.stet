@@ -115,7 +115,39 @@ spec fn State.is_cut_cleanly(self) -> Bool {
   on_rolls and apart
 }
 
-pub proof fn new_state_is_cut_cleanly() { claim State {}.is_cut_cleanly() }
+// The grants that are listed for an exhibitor add up to their `granted_mm`.
+spec fn State.grants_add_up(self) -> Bool {
+  every exhibitor: Text {
+    listed_mm = @grants.entries().sum((((owner, _), grant)) => {
+      if owner == exhibitor { grant.length_mm } else { 0 }
+    })
+
+    listed_mm == (@allowances.row(exhibitor)?.granted_mm else 0)
+  }
+}
+
+pub proof fn new_state_is_valid() {
+  claim State {}.is_cut_cleanly()
+  claim State {}.grants_add_up()
+}
+
+fn State.granted_mm(self, exhibitor: Text) -> Int { @allowances.get(exhibitor)?.granted_mm else 0 }
+
+// Whether each exhibitor's `granted_mm` has moved by just the one grant that's added to their list.
+// `totals_match` can't say this, since a grant's exhibitor is in its key.
+inline fn are_grants_listed(before: State, after: State) -> Bool {
+  each_is_paid = after.grants.all_changes(before.grants, ((exhibitor, _), _, grant) => {
+    after.grants.count_under(exhibitor) == before.grants.count_under(exhibitor) + 1
+      and grant?.length_mm == after.granted_mm(exhibitor) - before.granted_mm(exhibitor)
+  })
+
+  each_is_listed = after.allowances.all_changes(before.allowances, (exhibitor, _, _) => {
+    after.granted_mm(exhibitor) == before.granted_mm(exhibitor)
+      or after.grants.count_under(exhibitor) > before.grants.count_under(exhibitor)
+  })
+
+  each_is_paid and each_is_listed
+}
 
 pub State is saved_state.Stored {
   keeps_members = true
@@ -133,6 +165,10 @@ pub State is saved_state.Stored {
 
     grants_stay = tx.keeps_rule("a grant is final", grants.all_old_rows(before.grants, _ => false))
     proved require grants_stay
+
+    are_listed = are_grants_listed(before, after)
+    grants_add_up = tx.keeps_rule("an exhibitor's grants add up to their allowance", are_listed)
+    proved require grants_add_up
 
     is_order_exact = rows.totals_match(
       before.rows,
@@ -204,9 +240,10 @@ pub State is saved_state.Stored {
 
     tx.guard_rule("a row is cut from new paper, and stays as it was cut", is_on_new_paper)
 
-    // This covers all rows, including two that one change adds.
+    // These cover all rows, including two that one change adds.
     if not tx.skips_proof {
       proved require if before.is_cut_cleanly() { after.is_cut_cleanly() }
+      proved require if before.grants_add_up() { after.grants_add_up() }
     }
 
     // Who may make the change. Routes refuse first, so these catch one that forgets to.

@@ -7,14 +7,12 @@ fn festival() -> State {
   var state = State { reserve_mm: 600 }
   state.rolls.put("roll", Roll { paper: "matte", width_mm: 610, length_mm: 1_000 })
   state.allowances.put("awa", Allowance { granted_mm: 400 })
-  state.grants.put(("awa", "1"), Grant {
-    length_mm: 400,
-    note: "",
-    curator: "",
-    at: Moment.epoch(),
-  })
-
+  list_grant(edit state, "awa", "1", 400)
   state
+}
+
+fn list_grant(edit state: State, exhibitor: Text, id: Text, length_mm: Int) {
+  state.grants.put((exhibitor, id), Grant { length_mm, note: "", curator: "", at: Moment.epoch() })
 }
 
 // Returns the name of the first rule that the edit breaks.
@@ -30,9 +28,14 @@ fn broken_by(
   tx.broken_rule.map(broken => "{broken.text()}")
 }
 
-fn grant(edit state: State, length_mm: Int) {
+fn raise_allowance(edit state: State, length_mm: Int) {
   _ = state.allowances.update("awa", allowance => { allowance.granted_mm += length_mm })
   state.reserve_mm -= length_mm
+}
+
+fn grant(edit state: State, length_mm: Int) {
+  raise_allowance(edit state, length_mm)
+  list_grant(edit state, "awa", "2", length_mm)
 }
 
 fn add_roll(edit state: State) {
@@ -55,6 +58,26 @@ test "the reserve is never overspent" {
 test "a grant is final" {
   expect broken_by("kadi", :curator, state => state.grants.remove(("awa", "1")))
     == "a grant is final"
+}
+
+test "an exhibitor's grants add up to their allowance" {
+  rule = "an exhibitor's grants add up to their allowance"
+  expect broken_by("kadi", :curator, state => raise_allowance(edit state, each(50, -50))) == rule
+  expect broken_by("kadi", :curator, state => list_grant(edit state, "awa", "2", 50)) == rule
+
+  // The grant is listed with the wrong length or for the wrong person, or it's listed twice.
+  (exhibitor, length_mm) = each(("awa", 49), ("awa", -50), ("seydou", 50))
+  mislisted = broken_by("kadi", :curator, state => {
+    raise_allowance(edit state, 50)
+    list_grant(edit state, exhibitor, "2", length_mm)
+  })
+
+  doubled = broken_by("kadi", :curator, state => {
+    grant(edit state, 50)
+    list_grant(edit state, "awa", "3", 50)
+  })
+
+  expect mislisted == rule and doubled == rule
 }
 
 test "only a curator adds a roll or changes what's granted" {
