@@ -3,12 +3,32 @@ part of packing
 
 // Returns false if it finds no room for some piece. The packing then has only some of them.
 fn Packing.add_all(edit self, take pieces: List<Piece>) -> Bool {
+  proved require every piece: Piece { pieces.count_of(piece) <= 1 }
+  claim if result {
+    every piece: Piece {
+      @copies_of(piece) == (old self).copies_of(piece) + (old pieces).count_of(piece)
+    }
+  }
+
   // The widest go first, since they have the fewest rolls and neighbors to choose from.
   pieces.sort_by(piece => (-min(piece.width_mm, piece.height_mm), -piece.area(), piece.id))
   var spots = spots_of(pieces).sorted_by(spot => (-spot.along_mm(), -spot.across_mm()))
   while not @can_search(pieces) {
+    invariant every spot in spots { pieces.has(spot.piece) }
+    invariant every piece: Piece { pieces.count_of(piece) <= 1 }
+    invariant every piece: Piece {
+      @copies_of(piece) + pieces.count_of(piece)
+        == (old self).copies_of(piece) + (old pieces).count_of(piece)
+    }
+
     shelf = @densest_shelf(pieces[0], spots) else return false
+    spec unplaced = pieces
+    prove every piece: Piece { shelf.copies_of(piece) <= unplaced.count_of(piece) }
     pieces.retain(piece => not shelf.has(piece))
+    prove every piece: Piece {
+      pieces.count_of(piece) == if shelf.has(piece) { 0 } else { unplaced.count_of(piece) }
+    }
+
     spots.retain(spot => not shelf.has(spot.piece))
     @add_shelf(shelf)
   }
@@ -18,21 +38,37 @@ fn Packing.add_all(edit self, take pieces: List<Piece>) -> Bool {
 
 fn Piece.area(self) -> Int { @width_mm * @height_mm }
 
-fn Shelf.has(self, piece: Piece) -> Bool { @spots.any(spot => spot.piece.id == piece.id) }
+fn Shelf.has(self, piece: Piece) -> Bool {
+  claim result == (@copies_of(piece) > 0)
+
+  @spots.any(spot => spot.piece == piece)
+}
+
+// Whether it has no piece twice, and each is `first` or is in `spots`.
+spec fn Shelf.is_drawn_from(self, first: Piece, spots: [Spot]) -> Bool {
+  (every piece: Piece { @copies_of(piece) <= 1 })
+    and every spot in @spots { spot.piece == first or spots.has(spot) }
+}
 
 // The row that begins with this piece, turned either way, and has the most print in each
 // millimeter of its length. `spots` has every unplaced piece both ways, from the longest.
 fn Packing.densest_shelf(self, first: Piece, spots: [Spot]) -> Shelf? {
+  claim if result is some(shelf) { shelf.is_drawn_from(first, spots) }
+
   shelves = first.both_ways().filter_map(spot => @filled_shelf(spot, spots))
   shelves.max_by(shelf => shelf.spots.sum(spot => spot.piece.area()) / shelf.length_mm)
 }
 
 // Fills the width beside `first` with the longest spots that don't lengthen the row.
 fn Packing.filled_shelf(self, first: Spot, spots: [Spot]) -> Shelf? {
+  claim if result is some(shelf) { shelf.is_drawn_from(first.piece, spots) }
+
   var shelf = Shelf { roll: try @widest_roll(first.across_mm(), first.along_mm()) }
   shelf.add(first)
   roll_width_mm = @rolls[shelf.roll].width_mm
   for spot in spots {
+    invariant shelf.is_drawn_from(first.piece, spots)
+
     fits = spot.along_mm() <= shelf.length_mm and shelf.width_mm + spot.across_mm() <= roll_width_mm
     if fits and not shelf.has(spot.piece) { shelf.add(spot) }
   }

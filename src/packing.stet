@@ -1,9 +1,9 @@
 // Arranges rectangles in rows on the rolls of one paper type, in as little length as it can. It
 // only proposes: planning.stet builds the real strips, and nothing is cut unless it fits.
-part densest, shortest
+part densest, shortest, lemmas/groups
 
 // A print with its border. `id` is the caller's.
-pub data Piece { id: Int, width_mm: Int, height_mm: Int }
+pub data Piece { id: Int, width_mm: Size, height_mm: Size }
 
 pub data Spot { piece: Piece, is_turned: Bool }
 
@@ -19,7 +19,11 @@ fn Piece.both_ways(self) -> [Spot; 2] {
   [Spot { piece: self, is_turned: false }, Spot { piece: self, is_turned: true }]
 }
 
-fn spots_of(pieces: [Piece]) -> List<Spot> { pieces.flat_map(piece => copy piece.both_ways()[..]) }
+fn spots_of(pieces: [Piece]) -> List<Spot> {
+  claim every spot in result { pieces.has(spot.piece) }
+
+  pieces.flat_map(piece => copy piece.both_ways()[..])
+}
 
 // What's left of a roll. `id` is the caller's.
 pub data Stock { id: Int, width_mm: Int, left_mm: Int }
@@ -29,7 +33,16 @@ fn Stock.holds(self, width_mm: Int, length_mm: Int) -> Bool {
 }
 
 // One row. `roll` is a position in its Packing's `rolls`.
-pub data Shelf { roll: Int, spots: List<Spot> = [], width_mm: Int = 0, length_mm: Int = 0 }
+pub type Shelf {
+  pub readonly roll: Int,
+  pub readonly spots: List<Spot> = [],
+  pub readonly width_mm: Int = 0,
+  pub readonly length_mm: Size = 0,
+}
+  claim every spot in @spots { spot.along_mm() <= @length_mm }
+
+pub spec fn Shelf.pieces(self) -> List<Piece> { @spots.map(spot => spot.piece) }
+pub spec fn Shelf.copies_of(self, piece: Piece) -> Int { @spots.count(spot => spot.piece == piece) }
 
 fn Shelf.add(edit self, spot: Spot) {
   @spots.push(spot)
@@ -41,6 +54,20 @@ pub type Packing {
   pub readonly rolls: List<Stock>,  // from the narrowest, and without what the shelves take
   pub readonly shelves: List<Shelf> = [],
   pub readonly length_mm: Int = 0,
+}
+  claim @length_mm == @shelves.sum(shelf => shelf.length_mm)
+
+pub spec fn Packing.copies_of(self, piece: Piece) -> Int {
+  claim result >= 0
+
+  @shelves.sum(shelf => shelf.copies_of(piece))
+}
+
+// Whether it has the pieces that `was` has, this one, and no others.
+pub spec fn Packing.adds_to(self, was: Packing, added: Piece) -> Bool {
+  every piece: Piece {
+    @copies_of(piece) == was.copies_of(piece) + Int(piece == added)
+  }
 }
 
 pub fn Packing.new(rolls: [Stock]) -> Packing {
@@ -55,8 +82,17 @@ fn Packing.widest_roll(self, width_mm: Int, length_mm: Int) -> Int? {
 // A place for one more piece. If `shelf` is none, it starts a row.
 pub data Addition { spot: Spot, roll: Int, shelf: Int?, extra_mm: Int }
 
+// Whether `extra_mm` is what the addition would really cost.
+pub spec fn Packing.is_priced(self, addition: Addition) -> Bool {
+  at = addition.shelf else return addition.extra_mm == addition.spot.along_mm()
+  0 <= at < @shelves.size
+    and addition.extra_mm == max(addition.spot.along_mm() - @shelves[at].length_mm, 0)
+}
+
 // Returns the place that adds the least length without moving any other piece.
 pub fn Packing.cheapest_addition(self, piece: Piece) -> Addition? {
+  claim if result is some(addition) { addition.spot.piece == piece and @is_priced(addition) }
+
   var options = List<Addition>()
   for spot in piece.both_ways() {
     for at, shelf in @shelves {
@@ -75,6 +111,10 @@ pub fn Packing.cheapest_addition(self, piece: Piece) -> Addition? {
 }
 
 pub fn Packing.add(edit self, addition: Addition) {
+  proved require @is_priced(addition)
+  claim @adds_to(old self, addition.spot.piece)
+  claim @length_mm == old @length_mm + addition.extra_mm
+
   if addition.shelf is none { @shelves.push(Shelf { roll: addition.roll }) }
   @shelves[addition.shelf else (@shelves.size - 1)].add(addition.spot)
   @rolls[addition.roll].left_mm -= addition.extra_mm
@@ -82,6 +122,10 @@ pub fn Packing.add(edit self, addition: Addition) {
 }
 
 fn Packing.add_shelf(edit self, take shelf: Shelf) {
+  claim every piece: Piece {
+    @copies_of(piece) == (old self).copies_of(piece) + shelf.copies_of(piece)
+  }
+
   @rolls[shelf.roll].left_mm -= shelf.length_mm
   @length_mm += shelf.length_mm
   @shelves.push(shelf)
@@ -90,6 +134,9 @@ fn Packing.add_shelf(edit self, take shelf: Shelf) {
 // Returns the shortest packing that it finds for these pieces and one more, or none if it finds no
 // room.
 pub fn Packing.with_piece(self, piece: Piece) -> Packing? {
+  proved require @copies_of(piece) == 0 and every other: Piece { @copies_of(other) <= 1 }
+  claim if result is some(grown) { grown.adds_to(self, piece) }
+
   addition = @cheapest_addition(piece) else return @repacked_with(piece)
   if addition.extra_mm > 0
       and @repacked_with(piece) is some(repacked)
@@ -104,10 +151,19 @@ pub fn Packing.with_piece(self, piece: Piece) -> Packing? {
 
 // Starts again from empty rolls.
 fn Packing.repacked_with(self, piece: Piece) -> Packing? {
+  proved require @copies_of(piece) == 0 and every other: Piece { @copies_of(other) <= 1 }
+  claim if result is some(grown) { grown.adds_to(self, piece) }
+
   var repacked = Packing { rolls: @rolls }, pieces: List<Piece> = [piece]
-  for shelf in @shelves {
+  for done, shelf in @shelves {
+    invariant repacked.shelves.is_empty()
+    invariant every other: Piece {
+      pieces.count_of(other)
+        == Int(other == piece) + @shelves[..done].sum(it => it.copies_of(other))
+    }
+
     repacked.rolls[shelf.roll].left_mm += shelf.length_mm
-    for spot in shelf.spots { pieces.push(spot.piece) }
+    pieces.append(shelf.spots.map(spot => spot.piece))
   }
 
   if repacked.add_all(pieces) { repacked } else { none }
@@ -116,6 +172,9 @@ fn Packing.repacked_with(self, piece: Piece) -> Packing? {
 // Moves each row to the narrowest roll that holds it, and of those to the one that's nearest its
 // end. The charge is the same, and the wide paper is kept for the prints that need it.
 pub fn Packing.spare_wide_rolls(edit self) {
+  claim every piece: Piece { @copies_of(piece) == (old self).copies_of(piece) }
+  claim @length_mm == old @length_mm
+
   for edit shelf in @shelves {
     @rolls[shelf.roll].left_mm += shelf.length_mm
     shelf.roll = @rolls.find_where(roll => roll.holds(shelf.width_mm, shelf.length_mm))

@@ -1,4 +1,6 @@
 // Decides which prints of a ranked list to accept, and lays them out.
+part lemmas/planning
+
 import ./packing { Packing, Piece, Shelf, Stock }
 import ./paper { Roll }
 import ./strips { Print, Strip }
@@ -11,6 +13,18 @@ pub data Layout { rows: List<PlannedRow>, left_out: List<LeftOut> }
 
 pub fn Layout.length_mm(self) -> Int { @rows.sum(row => row.strip.length_mm) }
 
+pub spec fn times_placed(print: Print, rows: [PlannedRow]) -> Int {
+  rows.sum(row => row.strip.copies_of(print))
+}
+
+// Whether each print is either placed or left out, and just once.
+pub spec fn Layout.accounts_for(self, prints: [Print]) -> Bool {
+  every print: Print {
+    times_left_out = @left_out.count(left_out => left_out.print == print)
+    times_placed(print, @rows) + times_left_out == prints.count_of(print)
+  }
+}
+
 // Goes down the list, and accepts each print that fits along with those that are accepted already.
 // An accepted print may move, but is never dropped. `rolls` has each roll with its id.
 pub fn plan(prints: [Print], rolls: [(Text, Roll)], budget_mm: Int) -> Layout {
@@ -21,28 +35,34 @@ pub fn plan(prints: [Print], rolls: [(Text, Roll)], budget_mm: Int) -> Layout {
     every placed in row.strip.placements { prints.has(placed.print) }
   }
 
+  claim result.accounts_for(prints)
+
+  // The rows are never longer than what there is to spend.
+  claim result.rows.sum(row => row.strip.length_mm) <= budget_mm
+
   var draft = Draft(prints, rolls, budget_mm)
   for at, print in prints {
-    draft.offer(at, print)
+    invariant draft.budget_mm() == budget_mm
+    invariant every piece: Piece {
+      draft.copies_of(piece) == Int(piece.id < at and is_from(prints, piece))
+    }
+
+    draft.offer(piece_of(at, print), print)
 
     // While everything fits, rows stay on the widest rolls, where later prints can join them.
     if at == prints.size - 1 or not draft.refused.is_empty() { draft.settle(prints) }
   }
 
-  var rows = List<PlannedRow>()
-  for (roll, shelf) in draft.shelves() {
-    rows.push(PlannedRow { roll: rolls[roll].0, strip: strip_of(shelf, prints) })
-  }
-
-  left_out = draft.refused.map(((at, reason)) => {
-    LeftOut { print: prints[at], reason: lasting_reason(prints[at], rolls) else reason }
-  })
-
-  Layout { rows, left_out }
+  draft.layout(prints, rolls)
 }
 
 // Lays out all of a spoiled strip's prints again, or returns none if they don't all fit.
 pub fn plan_reprint(strip: Strip, rolls: [(Text, Roll)], budget_mm: Int) -> List<PlannedRow>? {
+  claim if result is some(rows) {
+    rows.sum(row => row.strip.length_mm) <= budget_mm
+      and every print: Print { times_placed(print, rows) == strip.copies_of(print) }
+  }
+
   if budget_mm < 0 { return none }
 
   // A copy of the strip is tried first, since planning a crowded one afresh may not find it again.
@@ -57,7 +77,13 @@ pub fn plan_reprint(strip: Strip, rolls: [(Text, Roll)], budget_mm: Int) -> List
 }
 
 fn strip_of(shelf: Shelf, prints: [Print]) -> Strip {
+  proved require every spot in shelf.spots { is_from(prints, spot.piece) }
   claim every placed in result.placements { prints.has(placed.print) }
+  claim every print: Print {
+    result.copies_of(print) == copies_among(shelf.pieces(), prints, print)
+  }
+
+  claim result.length_mm <= shelf.length_mm
 
   var strip = Strip()
   for spot in shelf.spots { strip.add(prints[spot.piece.id], spot.is_turned) }
@@ -69,11 +95,17 @@ fn piece_of(at: Int, print: Print) -> Piece {
 }
 
 // A layout in the making. Prints and rolls are known by their positions in `plan`'s lists.
-type Draft { by_paper: Map<Text, Packing>, left_mm: Int, refused: List<(Int, Reason)> = [] }
+type Draft { by_paper: Map<Text, Packing>, left_mm: Int, refused: List<(Piece, Reason)> = [] }
+  claim @left_mm >= 0
 
 fn Draft.new(prints: [Print], rolls: [(Text, Roll)], budget_mm: Int) -> Draft {
+  proved require budget_mm >= 0
+  claim result.budget_mm() == budget_mm and every piece: Piece { result.copies_of(piece) == 0 }
+
   var by_paper = Map<Text, Packing>()
   for print in prints {
+    invariant every _, packing in by_paper { packing.shelves.is_empty() }
+
     if not by_paper.has(print.paper) {
       by_paper[print.paper] = Packing(stock_of(print.paper, rolls))
     }
@@ -97,15 +129,22 @@ fn Draft.packing(self, print: Print) -> edit Packing {
   @by_paper.get(print.paper) else panic("each paper in the list has a packing")
 }
 
-fn Draft.offer(edit self, at: Int, print: Print) {
-  grown = @packing(print).with_piece(piece_of(at, print)) else {
-    @refused.push((at, :out_of_paper))
+fn Draft.offer(edit self, piece: Piece, print: Print) {
+  proved require @copies_of(piece) == 0 and every other: Piece { @copies_of(other) <= 1 }
+  claim every other: Piece {
+    @copies_of(other) == (old self).copies_of(other) + Int(other == piece)
+  }
+
+  claim @budget_mm() == (old self).budget_mm()
+
+  grown = @packing(print).with_piece(piece) else {
+    @refused.push((piece, :out_of_paper))
     return
   }
 
   extra_mm = grown.length_mm - @packing(print).length_mm
   if extra_mm > @left_mm {
-    @refused.push((at, :over_allowance))
+    @refused.push((piece, :over_allowance))
     return
   }
 
@@ -116,23 +155,41 @@ fn Draft.offer(edit self, at: Int, print: Print) {
 // A long list's packing isn't always the best, so repacking it or moving its rows to narrower rolls
 // can open up room. That goes to the refused prints, before any that rank lower are offered.
 fn Draft.settle(edit self, prints: [Print]) {
+  claim @rearranges(old self)
+
   loop {
-    for _, edit packing in @by_paper { packing.spare_wide_rolls() }
+    invariant @rearranges(old self)
+
+    @spare_wide_rolls()
     refused_before = @refused.size
     @retry_refused(prints)
     if @refused.size == refused_before { return }
   }
 }
 
+fn Draft.spare_wide_rolls(edit self) {
+  claim @rearranges(old self)
+
+  for _, edit packing in @by_paper { packing.spare_wide_rolls() }
+}
+
 fn Draft.retry_refused(edit self, prints: [Print]) {
-  for (at, reason) in replace(edit @refused, []) {
-    print = prints[at]
-    if @packing(print).cheapest_addition(piece_of(at, print)) is some(addition)
+  claim @rearranges(old self)
+
+  for done, (piece, reason) in replace(edit @refused, []) {
+    invariant @budget_mm() == (old self).budget_mm()
+    invariant every other: Piece {
+      @copies_of(other)
+        == (old self).copies_packed(other) + (old @refused)[..done].count(((it, _)) => it == other)
+    }
+
+    print = prints[piece.id]
+    if @packing(print).cheapest_addition(piece) is some(addition)
         and addition.extra_mm <= @left_mm {
       @left_mm -= addition.extra_mm
       @packing(print).add(addition)
     } else {
-      @refused.push((at, reason))
+      @refused.push((piece, reason))
     }
   }
 }
@@ -148,11 +205,69 @@ fn lasting_reason(print: Print, rolls: [(Text, Roll)]) -> Reason? {
   if min(print.across_mm(false), print.across_mm(true)) > widest_mm { :too_wide } else { none }
 }
 
+// Builds the real strips from the packings.
+fn Draft.layout(self, prints: [Print], rolls: [(Text, Roll)]) -> Layout {
+  proved require every piece: Piece { @copies_of(piece) == Int(is_from(prints, piece)) }
+  claim every row in result.rows {
+    every placed in row.strip.placements { prints.has(placed.print) }
+  }
+
+  claim result.accounts_for(prints)
+  claim result.rows.sum(row => row.strip.length_mm) <= @budget_mm()
+
+  shelves = @shelves()
+  spec placed = pieces_on(shelves)
+  spec refused = @refused.map(((piece, _)) => piece)
+  proof pieces_of_shelves(shelves)
+  prove every piece: Piece {
+    (placed + refused).count_of(piece) == Int(is_from(prints, piece))
+  }
+
+  proof stand_for_the_list(placed + refused, prints)
+  prove every (_, shelf) in shelves {
+    every spot in shelf.spots { is_from(prints, spot.piece) }
+  }
+
+  var rows = List<PlannedRow>()
+  for done, (roll, shelf) in shelves {
+    invariant rows.sum(row => row.strip.length_mm) <= shelves[..done].sum(((_, it)) => it.length_mm)
+    invariant every print: Print {
+      times_placed(print, rows) == copies_among(pieces_on(shelves[..done]), prints, print)
+    }
+
+    rows.push(PlannedRow { roll: rolls[roll].0, strip: strip_of(shelf, prints) })
+  }
+
+  left_out = @refused.map(((piece, reason)) => {
+    print = prints[piece.id]
+    LeftOut { print, reason: lasting_reason(print, rolls) else reason }
+  })
+
+  prove every print: Print {
+    left_out.count(it => it.print == print) == copies_among(refused, prints, print)
+  }
+
+  Layout { rows, left_out }
+}
+
 // Returns the rows, each with its roll.
 fn Draft.shelves(self) -> List<(Int, Shelf)> {
+  claim result.sum(((_, shelf)) => shelf.length_mm) == @budget_mm() - @left_mm
+  claim every piece: Piece {
+    result.sum(((_, shelf)) => shelf.copies_of(piece)) == @copies_packed(piece)
+  }
+
   var shelves = List<(Int, Shelf)>()
-  for _, packing in @by_paper {
-    for shelf in packing.shelves { shelves.push((packing.rolls[shelf.roll].id, shelf)) }
+  packings = @by_paper.values()
+  for done, packing in packings {
+    invariant shelves.sum(((_, shelf)) => shelf.length_mm)
+      == packings[..done].sum(it => it.length_mm)
+    invariant every piece: Piece {
+      shelves.sum(((_, shelf)) => shelf.copies_of(piece))
+        == packings[..done].sum(it => it.copies_of(piece))
+    }
+
+    shelves.append(packing.shelves.map(shelf => (packing.rolls[shelf.roll].id, shelf)))
   }
 
   shelves

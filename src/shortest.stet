@@ -32,12 +32,24 @@ fn Packing.rolls_to_search(self, pieces: [Piece]) -> List<Int> {
 
 // Returns false, and adds nothing, if there's no way to fit all of the pieces.
 fn Packing.add_shortest(edit self, pieces: [Piece]) -> Bool {
+  proved require pieces.size <= max_searched_pieces
+  claim if result {
+    every piece: Piece {
+      @copies_of(piece) == (old self).copies_of(piece) + pieces.count_of(piece)
+    }
+  }
+
   all = (1 << pieces.size) - 1
 
   // The shortest length for each group, on the rolls that have been tried so far.
   var lengths = List.filled(all + 1, impossible), tried = List<(Int, Groupings, List<Int>)>()
   lengths[0] = 0
   for at in @rolls_to_search(pieces) {
+    invariant lengths.size == all + 1
+    invariant every group, length_mm in lengths {
+      length_mm == impossible or is_shared_out(group, tried)
+    }
+
     groupings = Groupings(pieces, @rolls[at].width_mm)
     shares = share_out(edit lengths, groupings.lengths, @rolls[at].left_mm)
     tried.push((at, groupings, shares))
@@ -46,11 +58,25 @@ fn Packing.add_shortest(edit self, pieces: [Piece]) -> Bool {
   if lengths[all] == impossible { return false }
 
   var unplaced = all
-  for _, (at, groupings, shares) in reverse tried {
+  proof whole_group(pieces)
+  for left, (at, groupings, shares) in reverse tried {
+    invariant is_shared_out(unplaced, tried[..left])
+    invariant every piece: Piece {
+      @copies_of(piece) + copies_in(unplaced, pieces, piece)
+        == (old self).copies_of(piece) + pieces.count_of(piece)
+    }
+
     var share = shares[unplaced]
+    proof group_splits(unplaced, share, pieces)
     unplaced -= share
     while share != 0 {
+      invariant every piece: Piece {
+        @copies_of(piece) + copies_in(unplaced, pieces, piece) + copies_in(share, pieces, piece)
+          == (old self).copies_of(piece) + pieces.count_of(piece)
+      }
+
       row = groupings.first_rows[share]
+      proof group_splits(share, row, pieces)
       @add_shelf(shelf_of(pieces, row, groupings.row_lengths[row], at))
       share -= row
     }
@@ -61,12 +87,22 @@ fn Packing.add_shortest(edit self, pieces: [Piece]) -> Bool {
 
 // Shortens `lengths` by using one more roll. Returns the part of each group that goes on that roll.
 fn share_out(edit lengths: List<Int>, lengths_on_roll: [Int], left_mm: Int) -> List<Int> {
+  proved require 0 < lengths.size <= 1 << max_searched_pieces
+    and (lengths.size & (lengths.size - 1)) == 0
+  claim are_shares_of(result, lengths, old lengths)
+
   (before, all) = (copy lengths, lengths.size - 1)
   var shares = List.filled(lengths.size, 0)
   for placed, length_mm in before {
+    invariant are_shares_of(shares, lengths, before)
+
     if length_mm == impossible { continue }
     var share = all - placed
     while share != 0 {
+      invariant is_part(share, all - placed)
+      invariant are_shares_of(shares, lengths, before)
+
+      prove is_part(share, placed + share) by bits
       extra_mm = lengths_on_roll[share]
       if extra_mm <= left_mm and length_mm + extra_mm < lengths[placed + share] {
         lengths[placed + share] = length_mm + extra_mm
@@ -86,15 +122,24 @@ type Groupings {
   lengths: List<Int>,      // as any number of rows
   first_rows: List<Int>,   // one of those rows
 }
+  claim every group, row in @first_rows { is_part(row, group) }
 
 fn Groupings.new(pieces: [Piece], width_mm: Int) -> Groupings {
+  proved require pieces.size <= max_searched_pieces
+
   row_lengths = single_row_lengths(pieces, width_mm)
   var lengths = copy row_lengths, first_rows = List.filled_by(row_lengths.size, group => group)
   for group in 1..lengths.size {
+    invariant every whole, row in first_rows { is_part(row, whole) }
+
     // The group's lowest piece is in some row. This tries each choice of the pieces that aren't.
     others = group & (group - 1)
     var rest = others
     while rest != 0 {
+      invariant is_part(rest, group)
+      invariant every whole, row in first_rows { is_part(row, whole) }
+
+      prove is_part(group - rest, group) by bits
       length_mm = row_lengths[group - rest] + lengths[rest]
       if length_mm < lengths[group] {
         lengths[group] = length_mm
@@ -110,6 +155,8 @@ fn Groupings.new(pieces: [Piece], width_mm: Int) -> Groupings {
 
 // A row is as long as a side of one of its pieces, so this tries each side.
 fn single_row_lengths(pieces: [Piece], width_mm: Int) -> List<Int> {
+  claim result.size == 1 << pieces.size
+
   var lengths = List.filled(1 << pieces.size, impossible), widths = List.filled(lengths.size, 0)
   for side in spots_of(pieces) {
     length_mm = side.along_mm()
@@ -125,12 +172,20 @@ fn single_row_lengths(pieces: [Piece], width_mm: Int) -> List<Int> {
 
 // The way of turning the piece that takes the least width in a row of this length.
 fn Piece.narrowest_within(self, length_mm: Int) -> Spot? {
+  claim if result is some(spot) { spot.piece == self }
+
   @both_ways().filter(spot => spot.along_mm() <= length_mm).min_by(spot => spot.across_mm())
 }
 
 fn shelf_of(pieces: [Piece], group: Int, length_mm: Int, roll: Int) -> Shelf {
+  claim every piece: Piece { result.copies_of(piece) == copies_in(group, pieces, piece) }
+
   var shelf = Shelf { roll }
   for at, piece in pieces {
+    invariant every other: Piece {
+      shelf.copies_of(other) == copies_in(group, pieces[..at], other)
+    }
+
     if ((group >> at) & 1) == 0 { continue }
     shelf.add(piece.narrowest_within(length_mm) else panic("the row's length suits its pieces"))
   }

@@ -66,6 +66,10 @@ pub fn Strip.suits(self, roll: Roll) -> Bool {
   @width_mm <= roll.width_mm and @placements.all(placed => placed.print.paper == roll.paper)
 }
 
+pub spec fn Strip.copies_of(self, print: Print) -> Int {
+  @placements.count(placed => placed.print == print)
+}
+
 // Puts the print to the right of the others.
 pub fn Strip.add(edit self, take print: Print, is_turned: Bool) {
   claim @placements == old @placements + [Placement { print, is_turned, x_mm: old @width_mm }]
