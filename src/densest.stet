@@ -16,6 +16,8 @@ fn Packing.add_all(edit self, take pieces: List<Piece>) -> Bool {
   while not @can_search(pieces) {
     invariant every spot in spots { pieces.has(spot.piece) }
     invariant every piece: Piece { pieces.count_of(piece) <= 1 }
+
+    // A piece leaves the list just when it joins the packing.
     invariant every piece: Piece {
       @copies_of(piece) + pieces.count_of(piece)
         == (old self).copies_of(piece) + (old pieces).count_of(piece)
@@ -25,10 +27,6 @@ fn Packing.add_all(edit self, take pieces: List<Piece>) -> Bool {
     spec unplaced = pieces
     prove every piece: Piece { shelf.copies_of(piece) <= unplaced.count_of(piece) }
     pieces.retain(piece => not shelf.has(piece))
-    prove every piece: Piece {
-      pieces.count_of(piece) == if shelf.has(piece) { 0 } else { unplaced.count_of(piece) }
-    }
-
     spots.retain(spot => not shelf.has(spot.piece))
     @add_shelf(shelf)
   }
@@ -67,8 +65,6 @@ fn Packing.filled_shelf(self, first: Spot, spots: [Spot]) -> Shelf? {
   shelf.add(first)
   roll_width_mm = @rolls[shelf.roll].width_mm
   for spot in spots {
-    invariant shelf.is_drawn_from(first.piece, spots)
-
     fits = spot.along_mm() <= shelf.length_mm and shelf.width_mm + spot.across_mm() <= roll_width_mm
     if fits and not shelf.has(spot.piece) { shelf.add(spot) }
   }

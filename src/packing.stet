@@ -156,7 +156,6 @@ fn Packing.repacked_with(self, piece: Piece) -> Packing? {
 
   var repacked = Packing { rolls: @rolls }, pieces: List<Piece> = [piece]
   for done, shelf in @shelves {
-    invariant repacked.shelves.is_empty()
     invariant every other: Piece {
       pieces.count_of(other)
         == Int(other == piece) + @shelves[..done].sum(it => it.copies_of(other))

@@ -158,8 +158,6 @@ fn Draft.settle(edit self, prints: [Print]) {
   claim @rearranges(old self)
 
   loop {
-    invariant @rearranges(old self)
-
     @spare_wide_rolls()
     refused_before = @refused.size
     @retry_refused(prints)
@@ -219,10 +217,6 @@ fn Draft.layout(self, prints: [Print], rolls: [(Text, Roll)]) -> Layout {
   spec placed = pieces_on(shelves)
   spec refused = @refused.map(((piece, _)) => piece)
   proof pieces_of_shelves(shelves)
-  prove every piece: Piece {
-    (placed + refused).count_of(piece) == Int(is_from(prints, piece))
-  }
-
   proof stand_for_the_list(placed + refused, prints)
   prove every (_, shelf) in shelves {
     every spot in shelf.spots { is_from(prints, spot.piece) }
@@ -262,10 +256,6 @@ fn Draft.shelves(self) -> List<(Int, Shelf)> {
   for done, packing in packings {
     invariant shelves.sum(((_, shelf)) => shelf.length_mm)
       == packings[..done].sum(it => it.length_mm)
-    invariant every piece: Piece {
-      shelves.sum(((_, shelf)) => shelf.copies_of(piece))
-        == packings[..done].sum(it => it.copies_of(piece))
-    }
 
     shelves.append(packing.shelves.map(shelf => (packing.rolls[shelf.roll].id, shelf)))
   }

@@ -45,7 +45,6 @@ fn Packing.add_shortest(edit self, pieces: [Piece]) -> Bool {
   var lengths = List.filled(all + 1, impossible), tried = List<(Int, Groupings, List<Int>)>()
   lengths[0] = 0
   for at in @rolls_to_search(pieces) {
-    invariant lengths.size == all + 1
     invariant every group, length_mm in lengths {
       length_mm == impossible or is_shared_out(group, tried)
     }
@@ -94,14 +93,9 @@ fn share_out(edit lengths: List<Int>, lengths_on_roll: [Int], left_mm: Int) -> L
   (before, all) = (copy lengths, lengths.size - 1)
   var shares = List.filled(lengths.size, 0)
   for placed, length_mm in before {
-    invariant are_shares_of(shares, lengths, before)
-
     if length_mm == impossible { continue }
     var share = all - placed
     while share != 0 {
-      invariant is_part(share, all - placed)
-      invariant are_shares_of(shares, lengths, before)
-
       prove is_part(share, placed + share) by bits
       extra_mm = lengths_on_roll[share]
       if extra_mm <= left_mm and length_mm + extra_mm < lengths[placed + share] {
@@ -130,13 +124,10 @@ fn Groupings.new(pieces: [Piece], width_mm: Int) -> Groupings {
   row_lengths = single_row_lengths(pieces, width_mm)
   var lengths = copy row_lengths, first_rows = List.filled_by(row_lengths.size, group => group)
   for group in 1..lengths.size {
-    invariant every whole, row in first_rows { is_part(row, whole) }
-
     // The group's lowest piece is in some row. This tries each choice of the pieces that aren't.
     others = group & (group - 1)
     var rest = others
     while rest != 0 {
-      invariant is_part(rest, group)
       invariant every whole, row in first_rows { is_part(row, whole) }
 
       prove is_part(group - rest, group) by bits

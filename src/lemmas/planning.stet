@@ -54,14 +54,10 @@ proof fn stand_for_the_list(pieces: [Piece], prints: [Print]) {
 
   if prints.last() is some(last) {
     at = prints.size - 1
-    prove pieces.count_of(piece_of(at, last)) == 1
     if pieces.find(piece_of(at, last)) is some(found) {
       rest = pieces.without(found)
       stand_for_the_list(rest, prints[..at])
       prove every piece in rest { is_from(prints[..at], piece) }
-      prove every print: Print {
-        copies_among(rest, prints, print) == copies_among(rest, prints[..at], print)
-      }
 
       prove every print: Print {
         copies_among(pieces, prints, print)
