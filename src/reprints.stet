@@ -7,7 +7,8 @@ import server/verbs { Verbs }
 import ./access { Printer }
 import ./layouts { RowView }
 import ./paging { Page, Wanted }
-import ./planning
+import ./planning { times_placed }
+import ./strips { Print }
 import ./state { Note, Spoil, State, Status, database }
 
 pub fn add_routes(edit router: http.Router<Text>) {
@@ -60,6 +61,7 @@ fn retry(printer: Printer, request: Request, id: Str) -> Response {
 fn reprint(edit state: State, edit tx: Tx, id: Str) -> List<Text> {
   claim identical(state.allowances, old state.allowances)
   claim identical(state.orders, old state.orders)
+  claim if succeeds and (old state).are_reprints_exact() { state.are_reprints_exact() }
 
   var row = error.found(state.rows.get(id)), reprints = List<Text>()
   if row.status is not :awaiting_reprint {
@@ -70,7 +72,22 @@ fn reprint(edit state: State, edit tx: Tx, id: Str) -> List<Text> {
     planning.plan_reprint(row.strip, state.rolls.all().to_list(), state.reserve_mm) else return []
   row.status = :reprinted
   state.rows.put(id, row)
-  for planned in layout {
+  for done, planned in layout {
+    invariant if (old state).are_reprints_exact() {
+      every spoiled: Text {
+        every print: Print {
+          to_come = if spoiled == id {
+            row.strip.copies_of(print) - times_placed(print, layout[..done])
+          } else {
+            0
+          }
+
+          state.copies_reprinted(spoiled, print) + to_come
+            == state.copies_marked_reprinted(spoiled, print)
+        }
+      }
+    }
+
     if planned.strip.length_mm > state.reserve_mm {
       panic("a reprint is planned within the reserve")
     }

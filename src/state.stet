@@ -4,7 +4,7 @@ import server/store
 import ./access { Role }
 import ./paper { Roll }
 import ./planning { LeftOut, PlannedRow }
-import ./strips { Strip }
+import ./strips { Print, Strip }
 
 pub type Note = Text where it.size <= 1_000
 
@@ -82,6 +82,14 @@ pub const database = saved_state.Database<State>.new()
 // a row that doesn't fit, this panics, and so nothing is saved.
 pub fn State.cut(edit self, id: Str, planned: PlannedRow, order: Str, reprint_of: Text? = none) {
   claim if (old self).is_cut_cleanly() { @is_cut_cleanly() }
+  claim every spoiled: Text {
+    every print: Print {
+      added = if reprint_of == spoiled { planned.strip.copies_of(print) } else { 0 }
+      @copies_reprinted(spoiled, print) == (old self).copies_reprinted(spoiled, print) + added
+        and @copies_marked_reprinted(spoiled, print)
+          == (old self).copies_marked_reprinted(spoiled, print)
+    }
+  }
 
   var roll = @rolls.get(planned.roll) else panic("a roll is never removed")
   row = Row { order, roll: planned.roll, start_mm: roll.used_mm, strip: planned.strip, reprint_of }
@@ -126,7 +134,31 @@ spec fn State.grants_add_up(self) -> Bool {
   }
 }
 
+// How many copies of a print have been cut to replace the row that has this id.
+pub spec fn State.copies_reprinted(self, id: Text, print: Print) -> Int {
+  @rows.sum(row => if row.reprint_of == id { row.strip.copies_of(print) } else { 0 })
+}
+
+// A row that's marked `reprinted` has had each of its prints cut again, once, and no others.
+// Nothing has been cut to replace any other row.
+pub spec fn State.are_reprints_exact(self) -> Bool {
+  every id: Text {
+    every print: Print {
+      @copies_reprinted(id, print) == @copies_marked_reprinted(id, print)
+    }
+  }
+}
+
+pub spec fn State.copies_marked_reprinted(self, id: Text, print: Print) -> Int {
+  if @rows.row(id) is some(row) and row.status is :reprinted {
+    row.strip.copies_of(print)
+  } else {
+    0
+  }
+}
+
 pub proof fn new_state_is_valid() {
+  claim State {}.are_reprints_exact()
   claim State {}.is_cut_cleanly()
   claim State {}.grants_add_up()
 }
@@ -147,6 +179,19 @@ inline fn are_grants_listed(before: State, after: State) -> Bool {
   })
 
   each_is_paid and each_is_listed
+}
+
+// Whether the rows that replace this one in its order have its prints, and no others.
+fn State.is_replaced(self, id: Str, spoiled: Row) -> Bool {
+  reprints =
+    @rows.all_with_key(it => it.order, spoiled.order).values().filter(row => row.reprint_of == id)
+  ranked_prints(reprints) == ranked_prints([spoiled])
+}
+
+fn ranked_prints(rows: [Row]) -> List<Print> {
+  rows
+    .flat_map(row => row.strip.placements.map(placed => placed.print))
+    .sorted_by(print => print.rank)
 }
 
 pub State is saved_state.Stored {
@@ -225,6 +270,14 @@ pub State is saved_state.Stored {
 
     tx.guard_rule("a row is reprinted once", is_owed)
 
+    is_whole = rows.all_changes(before.rows, (id, _, now) => {
+      row = now else return true
+      is_in_its_order = row.reprint_of is not some(spoiled) or rows.get(spoiled)?.order == row.order
+      is_in_its_order and (row.status is not :reprinted or after.is_replaced(id, row))
+    })
+
+    tx.guard_rule("a reprint has the spoiled row's prints, and belongs to its order", is_whole)
+
     // Where rows lie.
     is_on_new_paper = rows.all_changes(before.rows, (_, was, now) => {
       row = now else return false
@@ -244,6 +297,7 @@ pub State is saved_state.Stored {
     if not tx.skips_proof {
       proved require if before.is_cut_cleanly() { after.is_cut_cleanly() }
       proved require if before.grants_add_up() { after.grants_add_up() }
+      proved require if before.are_reprints_exact() { after.are_reprints_exact() }
     }
 
     // Who may make the change. Routes refuse first, so these catch one that forgets to.

@@ -1,6 +1,6 @@
 // These tests break each rule in `State.rules` on purpose. The routes never do, so nothing else
 // would notice if a rule were weakened or removed.
-import ./strips { Print }
+import ./paper { Side }
 
 // One roll, and an exhibitor who has a share of it.
 fn festival() -> State {
@@ -88,14 +88,17 @@ test "only a curator adds a roll or changes what's granted" {
     == "only a curator changes what's granted"
 }
 
-fn planned_row() -> PlannedRow {
-  print = Print { rank: 1, title: "", paper: "matte", width_mm: 600, height_mm: 100, border_mm: 0 }
+fn print(rank: Int, width_mm: Side = 200) -> Print {
+  Print { rank, title: "", paper: "matte", width_mm, height_mm: 100, border_mm: 0 }
+}
+
+fn planned_row(prints: [Print] = [print(1), print(2)]) -> PlannedRow {
   var strip = Strip()
-  strip.add(print, false)
+  for each_print in prints { strip.add(each_print, false) }
   PlannedRow { roll: "roll", strip }
 }
 
-// Saves an order of Awa's that has one row, 100 mm long.
+// Saves an order of Awa's that has one row of two prints, 100 mm long.
 fn order(edit state: State, charge_mm: Int = 100) {
   state.cut("row", planned_row(), "order")
   state.orders.put("order", Order { exhibitor: "awa", at: Moment.epoch(), charge_mm, left_out: [] })
@@ -130,8 +133,12 @@ test "a row is cut from new paper, and stays as it was cut" {
   expect broken == "a row is cut from new paper, and stays as it was cut"
 }
 
-fn reprint(edit state: State, id: Str) {
+fn mark_reprinted(edit state: State) {
   _ = state.rows.update("row", row => { row.status = :reprinted })
+}
+
+fn reprint(edit state: State, id: Str) {
+  mark_reprinted(edit state)
   state.cut(id, planned_row(), "order", reprint_of: "row")
   state.reserve_mm -= 100
 }
@@ -153,6 +160,34 @@ test "the reserve pays for reprints, once, when staff record them" {
   reprint(edit before, "first")
   expect broken_by("moussa", :printer, state => reprint(edit state, "second"), before)
     == "a row is reprinted once"
+}
+
+// Marks Awa's row as reprinted, and cuts these rows for it.
+fn broken_by_reprinting(rows: [List<Print>], for_order: Str = "order") -> Text? {
+  var before = festival()
+  order(edit before)
+  broken_by("moussa", :printer, state => {
+    mark_reprinted(edit state)
+    for at, prints in rows {
+      state.cut("reprint {at}", planned_row(prints), for_order, reprint_of: "row")
+      state.reserve_mm -= 100
+    }
+  }, before)
+}
+
+test "a reprint has the spoiled row's prints, and belongs to its order" {
+  (a, b) = (print(1), print(2))
+  expect broken_by_reprinting([[b, a]]) is none
+  expect broken_by_reprinting([[b], [a]]) is none
+
+  rule = "a reprint has the spoiled row's prints, and belongs to its order"
+  expect broken_by_reprinting([]) == rule
+  expect broken_by_reprinting([[a]]) == rule
+  expect broken_by_reprinting([[a, a]]) == rule
+  expect broken_by_reprinting([[a, b], [b]]) == rule
+  expect broken_by_reprinting([[a, b, print(3)]]) == rule
+  expect broken_by_reprinting([[a, print(2, width_mm: 199)]]) == rule
+  expect broken_by_reprinting([[a, b]], for_order: "another") == rule
 }
 
 test "the reserve pays for nothing but grants and reprints" {
