@@ -1,7 +1,7 @@
 // A cutting layout as clients see it.
 import json { Json }
 import ./planning { LeftOut, PlannedRow, Reason }
-import ./state { Row, Spoil, Status }
+import ./state { Row, Status }
 import ./strips { Placement }
 
 // `across_mm` and `along_mm` are the paper that the print takes, with its border.
@@ -41,6 +41,8 @@ pub fn planned_row_view(row: PlannedRow) -> PlannedRowView {
   PlannedRowView { roll: row.roll, length_mm: row.strip.length_mm, prints }
 }
 
+pub data SpoilView is Json { note: Text, recorded_by: Text, at: Moment }
+
 pub data RowView is Json {
   id: Text,
   order: Text,
@@ -49,7 +51,7 @@ pub data RowView is Json {
   length_mm: Int,
   prints: List<PrintView>,
   status: Status,
-  spoil: Spoil?,
+  spoil: SpoilView?,
   reprint_of: Text?,
 }
 
@@ -62,7 +64,7 @@ pub fn row_view(id: Str, row: Row) -> RowView {
     length_mm: row.strip.length_mm,
     prints: row.strip.placements.map(print_view),
     status: row.status,
-    spoil: row.spoil,
+    spoil: row.spoil.map(it => SpoilView { note: it.note, recorded_by: it.recorded_by, at: it.at }),
     reprint_of: row.reprint_of,
   }
 }

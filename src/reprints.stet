@@ -9,7 +9,7 @@ import ./layouts { RowView }
 import ./paging { Page, Wanted }
 import ./planning { times_placed }
 import ./strips { Print }
-import ./state { Note, Spoil, State, Status, database }
+import ./state { Cause, Note, Spoil, State, Status, database }
 
 pub fn add_routes(edit router: http.Router<Text>) {
   router.read("GET /awaiting-reprint", list_waiting)
@@ -18,8 +18,6 @@ pub fn add_routes(edit router: http.Router<Text>) {
     group.write("POST /rows/:id/reprint", retry)
   })
 }
-
-type Cause = shop | photographer
 
 // Returns none if the row can't be recorded as spoiled by this cause. Blame that was put on the
 // photographer can be moved to the shop, but not the other way.
@@ -38,7 +36,13 @@ fn spoil(printer: Printer, request: Request, id: Str, report: Report) -> Respons
     var row = error.found(state.rows.get(id))
     row.status = status_after(row.status, report.cause)
       else fail error.conflict("that row is already recorded as spoiled", code: "already_spoiled")
-    row.spoil = Spoil { note: report.note, recorded_by: tx.user_id, at: tx.now }
+    row.spoil = Spoil {
+      note: report.note,
+      recorded_by: tx.user_id,
+      at: tx.now,
+      cause: report.cause,
+    }
+
     state.rows.put(id, row)
     reprints = if report.cause is :shop { reprint(edit state, edit tx, id) } else { List<Text>() }
     outcome(state, id, reprints)

@@ -26,7 +26,11 @@ pub OrderIndexes is store.Indexes<Text, Order> {
 
 // The last two are for a row that the print shop spoiled.
 pub type Status = good | spoiled_by_photographer | awaiting_reprint | reprinted
-pub data Spoil { note: Note, recorded_by: Text, at: Moment }
+pub type Cause = shop | photographer
+
+// The latest report on a row. Its `cause` lets the rules tell that the shop has taken the blame.
+// It's none in reports that were saved before causes were.
+pub data Spoil { note: Note, recorded_by: Text, at: Moment, cause: Cause? = none }
 
 // A strip in its place on a roll. `reprint_of` is the id of the spoiled row that it replaces.
 pub data Row {
@@ -47,6 +51,18 @@ fn Row.charged_mm(self) -> Int {
 
 fn Row.reprinted_mm(self) -> Int {
   if @reprint_of is none { 0 } else { @strip.length_mm }
+}
+
+// Whether the row's status is what its reports call for. A change may record a report and make the
+// reprint at once, and so skip `awaiting_reprint`.
+fn Row.follows_reports(self, was: Status) -> Bool {
+  cause = @spoil?.cause
+  match @status {
+    :good => was is :good and @spoil is none
+    :spoiled_by_photographer =>
+      was is :good | :spoiled_by_photographer and cause != :shop and @spoil is not none
+    :awaiting_reprint | :reprinted => cause == :shop or was is :awaiting_reprint
+  }
 }
 
 // Whether the row is on its prints' paper, and within the part of the roll that's counted as used.
@@ -268,7 +284,15 @@ pub State is saved_state.Stored {
         and rows.get(spoiled)?.status == :reprinted
     })
 
-    tx.guard_rule("a row is reprinted once", is_owed)
+    reprints_are_single = tx.keeps_rule("a row is reprinted once", is_owed)
+    proved require reprints_are_single
+
+    is_blamed = rows.all_changes(
+      before.rows,
+      (_, was, now) => now is not some(row) or row.follows_reports(was?.status else :good),
+    )
+    blame_decides = tx.keeps_rule("a row is owed a reprint just when the shop is blamed", is_blamed)
+    proved require blame_decides
 
     is_whole = rows.all_changes(before.rows, (id, _, now) => {
       row = now else return true

@@ -133,12 +133,15 @@ test "a row is cut from new paper, and stays as it was cut" {
   expect broken == "a row is cut from new paper, and stays as it was cut"
 }
 
-fn mark_reprinted(edit state: State) {
-  _ = state.rows.update("row", row => { row.status = :reprinted })
+fn mark(edit state: State, status: Status, cause: Cause?) {
+  _ = state.rows.update("row", row => {
+    row.status = status
+    row.spoil = Spoil { note: "", recorded_by: "moussa", at: Moment.epoch(), cause }
+  })
 }
 
-fn reprint(edit state: State, id: Str) {
-  mark_reprinted(edit state)
+fn reprint(edit state: State, id: Str, cause: Cause? = :shop) {
+  mark(edit state, :reprinted, cause)
   state.cut(id, planned_row(), "order", reprint_of: "row")
   state.reserve_mm -= 100
 }
@@ -162,12 +165,45 @@ test "the reserve pays for reprints, once, when staff record them" {
     == "a row is reprinted once"
 }
 
+fn ordered_and_marked(status: Status, cause: Cause?) -> State {
+  var state = festival()
+  order(edit state)
+  if status is not :good { mark(edit state, status, cause) }
+  state
+}
+
+const blame_rule = "a row is owed a reprint just when the shop is blamed"
+
+test "a row that the photographer spoiled isn't reprinted until the shop takes the blame" {
+  before = ordered_and_marked(each(Status.good, :spoiled_by_photographer), :photographer)
+  expect broken_by("moussa", :printer, state => reprint(edit state, "new", :shop), before) is none
+
+  cause = each(some(Cause.photographer), none)
+  expect broken_by("moussa", :printer, state => reprint(edit state, "new", cause), before)
+    == blame_rule
+  expect broken_by("moussa", :printer, state => mark(edit state, :awaiting_reprint, cause), before)
+    == blame_rule
+}
+
+test "the shop can't get out of a reprint that it owes" {
+  (good, owed) = (ordered_and_marked(:good, none), ordered_and_marked(:awaiting_reprint, :shop))
+  status = each(Status.good, :spoiled_by_photographer)
+  expect broken_by("moussa", :printer, state => mark(edit state, status, :shop), good) == blame_rule
+  expect broken_by("moussa", :printer, state => mark(edit state, status, :photographer), owed)
+    == blame_rule
+}
+
+test "a reprint that was owed before causes were saved can still be made" {
+  before = ordered_and_marked(:awaiting_reprint, none)
+  expect broken_by("moussa", :printer, state => reprint(edit state, "new", none), before) is none
+}
+
 // Marks Awa's row as reprinted, and cuts these rows for it.
 fn broken_by_reprinting(rows: [List<Print>], for_order: Str = "order") -> Text? {
   var before = festival()
   order(edit before)
   broken_by("moussa", :printer, state => {
-    mark_reprinted(edit state)
+    mark(edit state, :reprinted, :shop)
     for at, prints in rows {
       state.cut("reprint {at}", planned_row(prints), for_order, reprint_of: "row")
       state.reserve_mm -= 100
