@@ -11,17 +11,29 @@ const max_search_steps = 300_000  // enough for ten pieces on five rolls
 const impossible = 1 << 50
 
 fn Packing.can_search(self, pieces: [Piece]) -> Bool {
+  // README.md promises a full search in this case.
+  claim if pieces.size <= 10 and @nearly_finished_rolls(pieces) <= 4 { result }
+
   pieces.size <= max_searched_pieces
     and @rolls_to_search(pieces).size * 3.pow(pieces.size) <= max_search_steps
+}
+
+// How many rolls are shorter than the pieces' longer sides, end to end.
+spec fn Packing.nearly_finished_rolls(self, pieces: [Piece]) -> Int {
+  @rolls.count(roll => roll.left_mm < pieces.sum(piece => max(piece.width_mm, piece.height_mm)))
 }
 
 // The rolls that could help, from the widest. Once one is long enough for everything, a narrower
 // one can't do better.
 fn Packing.rolls_to_search(self, pieces: [Piece]) -> List<Int> {
+  claim result.size <= @nearly_finished_rolls(pieces) + 1
+
   enough_mm = pieces.sum(piece => max(piece.width_mm, piece.height_mm))
   spots = spots_of(pieces)
   var useful = List<Int>()
   for at, roll in reverse @rolls {
+    invariant useful.size <= @rolls[at..].count(it => it.left_mm < enough_mm)
+
     if not spots.any(spot => roll.holds(spot.across_mm(), spot.along_mm())) { continue }
     useful.push(at)
     if roll.left_mm >= enough_mm { break }
