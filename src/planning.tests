@@ -345,6 +345,15 @@ test "ten prints get the least charge, on a long roll and up to four that are ne
   }
 }
 
+test "ten prints get the least charge when the wide roll holds most of them" {
+  set_time_limit(120s)
+  for seed in 0..30 {
+    var rng = random.new(seed)
+    rolls = [roll("matte", 50, 150 + rng.below(80)), roll("matte", 44, 1_000)]
+    expect_least_charge(random_prints(edit rng, 10, ["matte"]), rolls, 1_000)
+  }
+}
+
 test "of ten prints, each is accepted if any layout has room for it on the rolls' ends" {
   set_time_limit(120s)
   for seed in 0..30 {
