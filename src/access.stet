@@ -27,5 +27,7 @@ pub fn sees_everyone(caller: http.SignedIn<Text>) -> Bool { caller.role >= Role.
 
 // Someone else's records get 404, as if they didn't exist.
 pub fn check_may_see(caller: http.SignedIn<Text>, exhibitor: Str) {
+  claim fails == (caller.id != exhibitor and caller.role < 1)
+
   if caller.id != exhibitor and not sees_everyone(caller) { fail error.not_found() }
 }

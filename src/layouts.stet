@@ -56,6 +56,8 @@ pub data RowView is Json {
 }
 
 pub fn row_view(id: Str, row: Row) -> RowView {
+  claim result.order == row.order
+
   RowView {
     id,
     order: row.order,

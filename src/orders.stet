@@ -1,4 +1,6 @@
 // Photographers' orders.
+part privacy
+
 import error
 import json { Json }
 import server/http { Created, Reply, Request, Response, SignedIn }
@@ -76,9 +78,20 @@ data OrderView is Json {
 }
 
 fn view(state: State, id: Str) -> OrderView {
+  // It has that order's charge, and no other order's rows.
+  claim if succeeds {
+    state.orders.row(id) is some(saved)
+      and result.exhibitor == saved.exhibitor
+      and result.charge_mm == saved.charge_mm
+      and (every row in result.rows { row.order == id and row.reprint_of is none })
+      and (every row in result.reprints { row.order == id })
+  }
+
   order = error.found(state.orders.get(id))
   entries = state.rows.all_with_key(it => it.order, id).to_list()
+  prove every (_, row) in entries { row.order == id }
   rows = entries.map(((row_id, row)) => layouts.row_view(row_id, row))
+  prove every row in rows { row.order == id }
   OrderView {
     id,
     exhibitor: order.exhibitor,
@@ -91,19 +104,23 @@ fn view(state: State, id: Str) -> OrderView {
 }
 
 fn show(caller: SignedIn<Text>, request: Request, id: Str) -> OrderView {
-  database.read(request, state => {
-    order = view(state, id)
-    access.check_may_see(caller, order.exhibitor)
-    order
-  })
+  database.read(request, state => view_for(caller, state, id))
+}
+
+fn view_for(caller: SignedIn<Text>, state: State, id: Str) -> OrderView {
+  order = view(state, id)
+  access.check_may_see(caller, order.exhibitor)
+  order
 }
 
 fn list(caller: SignedIn<Text>, request: Request, id: Str, wanted: Wanted) -> Page<OrderView> {
+  database.read(request, state => list_for(caller, state, id, wanted))
+}
+
+fn list_for(caller: SignedIn<Text>, state: State, id: Str, wanted: Wanted) -> Page<OrderView> {
   access.check_may_see(caller, id)
-  database.read(request, state => {
-    orders = state.orders.all_with_key(it => it.exhibitor, id)
-    paging.reply(orders.page(wanted.from, wanted.limit, (order_id, _) => view(state, order_id)))
-  })
+  orders = state.orders.all_with_key(it => it.exhibitor, id)
+  paging.reply(orders.page(wanted.from, wanted.limit, (order_id, _) => view(state, order_id)))
 }
 
 // It's the usual shape of an error, with the reason for each print.

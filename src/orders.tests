@@ -1,5 +1,6 @@
 import tasks
-import server/scenarios
+import server/scenarios { anonymous }
+import server/two_worlds
 import ./scenes { exhibitor, list_of, sign_up, signed_in, with_server }
 
 with scenarios
@@ -59,6 +60,24 @@ test "orders are listed for their photographer and for staff, and nobody else" {
 
     expect seydou.client.get("/exhibitors/{awa.id}/orders").status() == 404
     expect seydou.client.get("/orders/{order.text_at("id")}").status() == 404
+  })
+}
+
+// How much of each roll is left is public, so the two orders take the same length of it.
+test "nobody but its photographer and staff can tell what an order has" {
+  set_time_limit(2m)
+  two_worlds.run(with_server, worlds => {
+    _ = signed_in("director").add_roll("matte", 610, 5_000)
+    (awa, seydou) = (exhibitor("awa", 500), exhibitor("seydou", 1_000))
+    _ = worlds.secretly_either(
+      owner: awa.client,
+      outsiders: [seydou.client, anonymous()],
+      () => awa.order([(600, 400)]),
+      () => awa.order([(300, 400), (310, 400), (600, 600)]),
+    )
+
+    _ = seydou.client.post("/previews", list_of([(100, 100)]))
+    _ = seydou.order([(100, 100)])
   })
 }
 
