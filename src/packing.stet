@@ -174,10 +174,30 @@ pub fn Packing.spare_wide_rolls(edit self) {
   claim every piece: Piece { @copies_of(piece) == (old self).copies_of(piece) }
   claim @length_mm == old @length_mm
 
-  for edit shelf in @shelves {
-    @rolls[shelf.roll].left_mm += shelf.length_mm
-    shelf.roll = @rolls.find_where(roll => roll.holds(shelf.width_mm, shelf.length_mm))
-      else panic("a row fits the roll that it was on")
-    @rolls[shelf.roll].left_mm -= shelf.length_mm
+  // A row that moves can leave room for an earlier one.
+  loop {
+    var has_moved = false
+    for edit shelf in @shelves {
+      was_on = shelf.roll
+      @rolls[was_on].left_mm += shelf.length_mm
+      shelf.roll = tightest_roll(@rolls, shelf.width_mm, shelf.length_mm)
+        else panic("a row fits the roll that it was on")
+      @rolls[shelf.roll].left_mm -= shelf.length_mm
+      if shelf.roll != was_on { has_moved = true }
+    }
+
+    if not has_moved { return }
   }
+}
+
+// Of the narrowest rolls that hold a row, the first with the least left. `rolls` goes by width.
+fn tightest_roll(rolls: [Stock], width_mm: Int, length_mm: Int) -> Int? {
+  too_narrow = rolls.partition_point(roll => roll.width_mm < width_mm)
+  var best = too_narrow + try rolls[too_narrow..].find_where(roll => roll.left_mm >= length_mm)
+  for at in (best + 1)..rolls.size {
+    if rolls[at].width_mm != rolls[best].width_mm { break }
+    if length_mm <= rolls[at].left_mm < rolls[best].left_mm { best = at }
+  }
+
+  best
 }

@@ -37,3 +37,18 @@ test "a row ends up on the narrowest roll that holds it" {
   packing.spare_wide_rolls()
   expect packing.shelves.map(shelf => packing.rolls[shelf.roll].id) == [0, 2]
 }
+
+fn roll_ids_after_sparing(pieces: [(Int, Int)], rolls: [(Int, Int)]) -> List<Int> {
+  var packing = one_by_one(pieces, rolls) else panic("they fit")
+  packing.spare_wide_rolls()
+  packing.shelves.map(shelf => packing.rolls[shelf.roll].id)
+}
+
+test "a row moves to the narrower roll that a later row leaves" {
+  rolls = [(700, 500), (600, 500), (300, 1_000)]
+  expect roll_ids_after_sparing([(550, 500), (300, 300)], rolls) == [1, 2]
+}
+
+test "a roll's end is judged with the order's other rows on it" {
+  expect roll_ids_after_sparing([(610, 800), (600, 150)], [(610, 700), (610, 1_000)]) == [1, 1]
+}

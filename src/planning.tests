@@ -145,6 +145,26 @@ fn expect_allowance_used(job: Job) {
   }
 }
 
+// No row would fit on what's left of a narrower roll, or of one as wide that's nearer its end.
+fn expect_wide_rolls_spared(job: Job) {
+  layout = plan(job.prints(), job.rolls(), job.budget)
+  rolls = job.rolls().map(((id, stocked)) => {
+    used_mm = layout.rows.sum(row => if row.roll == id { row.strip.length_mm } else { 0 })
+    (id, Roll { ..stocked, used_mm })
+  })
+
+  for row in layout.rows {
+    (_, own) =
+      rolls.first_where(((id, _)) => id == row.roll) else panic("the roll is one of the job's")
+    for (id, other) in rolls {
+      if id == row.roll or other.paper != own.paper { continue }
+      if row.strip.width_mm > other.width_mm or row.strip.length_mm > other.left_mm() { continue }
+      expect (own.width_mm, own.left_mm() + row.strip.length_mm)
+        <= (other.width_mm, other.left_mm())
+    }
+  }
+}
+
 // Generated lists are mostly short enough to search, so this makes one that isn't.
 fn long_job(seed: Int) -> Job {
   var rng = random.new(seed)
@@ -171,11 +191,16 @@ test "a print is never left out while there is plainly room for it" (job: Job) {
   expect_allowance_used(job)
 }
 
-test "the same three rules hold for long lists" {
+test "a row is on the narrowest roll that holds it, and of those the nearest its end" (job: Job) {
+  expect_wide_rolls_spared(job)
+}
+
+test "the same four rules hold for long lists" {
   for seed in 0..300 {
     job = long_job(seed)
     expect_sound(job)
     expect_allowance_used(job)
+    expect_wide_rolls_spared(job)
     if seed < 20 { expect_ranks_kept(job) }
   }
 }
