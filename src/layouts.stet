@@ -19,6 +19,20 @@ pub data PrintView is Json {
 }
 
 pub fn print_view(placed: Placement) -> PrintView {
+  // The printer is told the print's own size and place, and a space that's just big enough for it.
+  claim (result.width_mm, result.height_mm) == (placed.print.width_mm, placed.print.height_mm)
+  claim (result.border_mm, result.paper) == (placed.print.border_mm, placed.print.paper)
+  claim (result.x_mm, result.is_turned) == (placed.x_mm, placed.is_turned)
+  claim {
+    picture = (result.across_mm - 2 * result.border_mm, result.along_mm - 2 * result.border_mm)
+    picture
+      == if result.is_turned {
+        (result.height_mm, result.width_mm)
+      } else {
+        (result.width_mm, result.height_mm)
+      }
+  }
+
   print = placed.print
   PrintView {
     rank: print.rank,
@@ -56,7 +70,10 @@ pub data RowView is Json {
 }
 
 pub fn row_view(id: Str, row: Row) -> RowView {
-  claim result.order == row.order
+  claim (result.id, result.order, result.reprint_of) == (id, row.order, row.reprint_of)
+  claim (result.roll, result.start_mm) == (row.roll, row.start_mm)
+  claim result.length_mm == row.strip.length_mm
+  claim result.prints == row.strip.placements.map(print_view)
 
   RowView {
     id,

@@ -41,6 +41,15 @@ type RankedList = List<WantedPrint> where 1 <= it.size <= 200, "must have 1 to 2
 data NewOrder is Json { prints: RankedList }
 
 fn NewOrder.ranked(self) -> List<Print> {
+  // Each print has the rank, the size, the border and the paper that were asked for.
+  claim result.size == @prints.size
+  claim every at, print in result {
+    wanted = @prints[at]
+    print.rank == at + 1
+      and (print.width_mm, print.height_mm) == (wanted.width_mm, wanted.height_mm)
+      and (print.border_mm, print.paper) == (wanted.border_mm, paper_type(wanted.paper))
+  }
+
   List.filled_by(@prints.size, at => {
     WantedPrint { title, paper, width_mm, height_mm, border_mm } = @prints[at]
     Print { rank: at + 1, title, paper: paper_type(paper), width_mm, height_mm, border_mm }
@@ -48,6 +57,13 @@ fn NewOrder.ranked(self) -> List<Print> {
 }
 
 fn plan_for(state: State, exhibitor: Str, new: NewOrder) -> Layout {
+  // Every exhibitor gets a layout of their list, and it's within what they have left.
+  claim fails == (state.allowances.row(exhibitor) is none)
+  claim if succeeds and state.allowances.row(exhibitor) is some(allowance) {
+    result.accounts_for(new.ranked())
+      and result.rows.sum(row => row.strip.length_mm) <= allowance.granted_mm - allowance.charged_mm
+  }
+
   allowance = state.allowances.get(exhibitor)
     else fail error.forbidden("a curator hasn't granted you an allowance", code: "no_allowance")
   planning.plan(new.ranked(), state.rolls.all().to_list(), allowance.left_mm())
@@ -85,6 +101,21 @@ fn view(state: State, id: Str) -> OrderView {
       and result.charge_mm == saved.charge_mm
       and (every row in result.rows { row.order == id and row.reprint_of is none })
       and (every row in result.reprints { row.order == id })
+  }
+
+  // No row that was charged for is missing, and each is shown as it's saved.
+  claim if succeeds {
+    every row_id: Text {
+      if state.rows.row(row_id) is some(row) and row.order == id and row.reprint_of is none {
+        result.rows.has(layouts.row_view(row_id, row))
+      }
+    }
+  }
+
+  claim if succeeds {
+    every shown in result.rows {
+      state.rows.row(shown.id) is some(row) and shown == layouts.row_view(shown.id, row)
+    }
   }
 
   order = error.found(state.orders.get(id))
@@ -147,9 +178,29 @@ fn place(caller: SignedIn<Text>, request: Request, new: NewOrder) -> Response {
 
 // Cuts the layout's rows, and charges whoever the change is for. Returns the order's id.
 fn save(edit state: State, edit tx: Tx, layout: Layout) -> Text {
+  claim state.orders.row(result) is some(order)
+    and order.charge_mm == layout.rows.sum(row => row.strip.length_mm)
+    and order.left_out == layout.left_out
+
+  // The order's rows have just the layout's prints, and none of them is a reprint.
+  claim state.rows.sum_change(old state.rows, row => row.reprinted_mm()) == 0
+  claim every print: Print {
+    state.copies_cut(result, print)
+      == (old state).copies_cut(result, print) + planning.times_placed(print, layout.rows)
+  }
+
   (id, exhibitor) = (tx.new_id(), tx.user_id)
   state.orders.insert(id, Order { exhibitor, at: tx.now, charge_mm: 0, left_out: layout.left_out })
-  for planned in layout.rows {
+  for done, planned in layout.rows {
+    invariant state.orders.row(id) is some(order)
+      and order.charge_mm == layout.rows[..done].sum(row => row.strip.length_mm)
+      and order.left_out == layout.left_out
+    invariant state.rows.sum_change(old state.rows, row => row.reprinted_mm()) == 0
+    invariant every print: Print {
+      state.copies_cut(id, print)
+        == (old state).copies_cut(id, print) + planning.times_placed(print, layout.rows[..done])
+    }
+
     state.cut(tx.new_id(), planned, id)
     charge(edit state, id, planned.strip.length_mm)
   }

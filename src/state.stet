@@ -49,7 +49,7 @@ fn Row.charged_mm(self) -> Int {
   if @reprint_of is none { @strip.length_mm } else { 0 }
 }
 
-fn Row.reprinted_mm(self) -> Int {
+pub fn Row.reprinted_mm(self) -> Int {
   if @reprint_of is none { 0 } else { @strip.length_mm }
 }
 
@@ -148,6 +148,11 @@ spec fn State.grants_add_up(self) -> Bool {
 
     listed_mm == (@allowances.row(exhibitor)?.granted_mm else 0)
   }
+}
+
+// How many copies of a print are in the rows of the order that has this id.
+pub spec fn State.copies_cut(self, id: Text, print: Print) -> Int {
+  @rows.sum(row => if row.order == id { row.strip.copies_of(print) } else { 0 })
 }
 
 // How many copies of a print have been cut to replace the row that has this id.
