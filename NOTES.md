@@ -18,13 +18,16 @@ SPEC.md is silent on these. Each has the answer that the program gives today.
 
 ## Rules that must always hold
 1. No print overlaps another, or runs off the side or the end of its roll.
-2. Each print comes out at the size, with the border and on the paper that I asked for.
+2. Each print comes out at the size, with the border and on the paper that I asked for. It's either
+   placed once, or I'm told that it was left out.
 3. I'm charged exactly the length of the layout that I get, once, and never more than I have left.
-4. A reprint that the print shop caused comes out of the reserve, and never out of my allowance.
+4. A reprint that the print shop caused comes out of the reserve, and never out of my allowance. It has
+   just the spoiled row's prints, and is made once. No other row is reprinted.
 5. A print that I ranked lower never pushes out one that I ranked higher.
 6. No paper appears or vanishes: what's on the rolls is the reserve plus what's left of everyone's
    allowances.
 7. Only I spend my allowance, only a curator changes it, and no other photographer sees my orders.
+8. The grants that are listed for me add up to what I've been granted.
 
 ## Other rules
 - A curator can give any role up to curator, to someone below them. Only a director can dismiss a

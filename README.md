@@ -71,31 +71,61 @@ side, 10 m for a border, and 10 km for a roll or a grant.
 
 ## How good the layouts are
 If an order has up to ten prints on each paper, the service searches every arrangement, so the charge
-is the least that rows allow. That number drops if a paper has five or more nearly finished rolls.
-Longer lists get a good layout that may not be the shortest. The largest order takes about 20 ms, or
-a few tenths of a second on a thousand nearly finished rolls.
+is the least that rows allow. That number drops if a paper has five or more nearly finished rolls,
+which are those with less left than the prints' longer sides, end to end. Longer lists get a good
+layout that may not be the shortest. The largest order takes about 20 ms, or a few tenths of a second
+on a thousand nearly finished rolls.
 
 ## What's proved, and what isn't
-Proved of the saved data, whichever route changes it:
+### Proved of the saved data, whichever route changes it
 - No two prints overlap, in a row or between rows. Each lies within a roll of its own paper type.
+  This rests on the first of the checks below, and not on the planner.
 - An order's charge is the length of its rows, not counting reprints, and no row is longer than its
   longest print.
 - An allowance is charged for its owner's orders and nothing else. An order is never changed.
+- An exhibitor's grants add up to their `granted_mm`. A grant is never changed.
+- A row is owed a reprint just when the shop is blamed for it, and is reprinted at most once. A row
+  that's blamed on the photographer isn't reprinted unless the shop takes the blame.
+- A row that's marked `reprinted` has had each of its prints cut again, once, and no others. Nothing
+  is cut to replace any other row.
 - A reprint's length comes out of the reserve, and leaves every allowance as it was.
 - Grants and reprints never take the reserve below zero, and what's left on the rolls always equals
   the reserve plus what's left of the allowances.
 
-It's also proved that each print in a planned layout is one from the list, at its size and with its
-border. The proofs trust the library's store.
+These hold of a new service, and every change keeps them. Data that an earlier release saved isn't
+checked again. The proofs trust the library's store.
 
-Checked on every change, which is refused if a check fails:
-- The planner's rows fit their rolls, and the allowance or the reserve. The proofs above rest on this
-  check, and not on the planner.
-- A row is reprinted at most once. Only staff record spoiled rows, and only curators stock and grant.
+### Proved of an order, from the list to the reply
+- Each print goes to the planner with the rank, size, border and paper that were asked for.
+- The layout has each print once, either placed or left out, and no others. It's never longer than
+  what's left of the allowance. A reprint's layout is never longer than the reserve.
+- Saving a layout cuts just its prints, and charges just its length.
+- An order is shown with its saved charge and all of the rows that it was charged for, and with no
+  other order's. Each print there has its saved size, border and place.
 
-Only tested:
-- The planner: that each print is either placed once or left out, that a lower print never pushes out
-  a higher one, and that a reprint has the spoiled row's prints. Lists of up to five are compared with
-  trying every layout.
-- Reading requests and writing replies, and that photographers can't see each other's records.
+These are proofs of each step. The few lines of a route that join the steps are only tested. A planner
+that left out every print would also pass them, so which prints are accepted is only tested.
+
+### Proved of privacy
+A photographer who asks for someone else's order, or their list of orders, gets the same refusal as
+from a service with no data at all. That covers `GET /orders/:id` and `GET /exhibitors/:id/orders`,
+given the right caller, and says nothing of how long a reply takes. It's no secret how much paper an
+order took, since every member can see what's left of each roll.
+
+### Checked on every change, which is refused if a check fails
+- The planner's rows fit their rolls. A row is cut from new paper, and stays as it was cut.
+- A reprint belongs to the spoiled row's order.
+- Only staff record spoiled rows, and only curators stock and grant.
+
+### Only tested
+- That the charge is the least possible, and that each print is accepted if there's room for it. Lists
+  of up to ten prints on a paper are compared with a separate search of every layout, on one roll or
+  several. For longer lists, the tests only ask that no print is left out while there's plainly room.
+- That a lower print never pushes out a higher one, and that a row goes on the narrowest roll.
+- That a valid request is accepted, and that a reprint is made when there's paper for it.
+- Signing in, reading and writing JSON, paging, and the replies other than an order. This includes
+  that the cause that's saved for a spoiled row is the one that the printer sent.
+- The rest of privacy: that a photographer's own list has only their orders, that they can't see
+  another's allowance or grants, and that no reply to them depends on the prints in another's order,
+  apart from the paper that those took.
 - That nothing is lost or charged twice through crashes, disk faults, retries and simultaneous calls.
