@@ -66,6 +66,30 @@ test "a small print gives up the end of the wide roll to one that needs it" {
   expect layout.accepted() == [1, 2] and layout.length_mm() == 1_300
 }
 
+fn on_matte(sizes: [(Side, Side)]) -> List<Print> {
+  ranked(sizes.map(((width_mm, height_mm)) => ("matte", width_mm, height_mm)))
+}
+
+test "a small print isn't left out for a larger one that ranks below it" {
+  prints = on_matte([
+    (300, 450),
+    (400, 500),
+    (200, 300),
+    (130, 180),
+    (300, 300),
+    (240, 300),
+    (130, 180),
+    (300, 450),
+    (240, 300),
+    (200, 250),
+    (200, 250),
+    (300, 400),
+  ])
+
+  layout = plan(prints, with_ids([roll("matte", 914, 30_000)]), 1_200)
+  expect layout.accepted().first_items(11) == [1, 2, 3, 4, 5, 6, 7, 8, 9, 10, 11]
+}
+
 // Small numbers, so that ties and exact fits are common.
 type Kind = matte | gloss
 type Small = Int where 1 <= it <= 12
