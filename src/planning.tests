@@ -169,6 +169,24 @@ fn expect_allowance_used(job: Job) {
   }
 }
 
+// No print that's left out could join a row, or start one, if the prints that rank below it were
+// taken out of the layout.
+fn expect_no_place_taken(job: Job) {
+  (layout, rolls) = (plan(job.prints(), job.rolls(), job.budget), job.rolls())
+  for LeftOut { print, .. } in layout.left_out {
+    rows = layout.rows.map(row => {
+      higher = row.strip.placements.filter(placed => placed.print.rank < print.rank)
+      ModelRow {
+        roll: rolls.find_where(((id, _)) => id == row.roll) else panic("it's one of the job's"),
+        width: higher.sum(placed => placed.across_mm()),
+        length: higher.map(placed => placed.along_mm()).max() else 0,
+      }
+    })
+
+    if model_shortest([print], rolls, rows) is some(length) { expect length > job.budget }
+  }
+}
+
 // No row would fit on what's left of a narrower roll, or of one as wide that's nearer its end.
 fn expect_wide_rolls_spared(job: Job) {
   layout = plan(job.prints(), job.rolls(), job.budget)
@@ -205,6 +223,15 @@ fn long_job(seed: Int) -> Job {
   Job { wanted, stock, budget: 31 + rng.below(30) }
 }
 
+// The same, but some of the prints and one more roll are of a second paper.
+fn long_mixed_job(seed: Int) -> Job {
+  var rng = random.new(seed)
+  job = long_job(seed)
+  wanted =
+    job.wanted.map(it => AnyPrint { ..it, kind: if rng.below(4) == 0 { :gloss } else { :matte } })
+  Job { ..job, wanted, stock: job.stock + [AnyRoll { kind: :gloss, width: 8, length: 20 }] }
+}
+
 test "a layout fits its rolls and its allowance, and accounts for each print once" (job: Job) {
   expect_sound(job)
 }
@@ -226,6 +253,20 @@ test "the same four rules hold for long lists" {
     expect_allowance_used(job)
     expect_wide_rolls_spared(job)
     if seed < 20 { expect_ranks_kept(job) }
+  }
+}
+
+test "a lower print never has the room that a higher one needs" (job: Job) {
+  expect_no_place_taken(job)
+}
+
+test "nor does it in a long list, on one paper or two" {
+  set_time_limit(120s)
+  for seed in 0..600 {
+    for job in [long_job(seed), long_mixed_job(seed)] {
+      expect_sound(job)
+      expect_no_place_taken(job)
+    }
   }
 }
 
