@@ -23,7 +23,8 @@ SPEC.md is silent on these. Each has the answer that the program gives today.
 3. I'm charged exactly the length of the layout that I get, once, and never more than I have left.
 4. A reprint that the print shop caused comes out of the reserve, and never out of my allowance. It has
    just the spoiled row's prints, and is made once. No other row is reprinted.
-5. A print that I ranked lower never pushes out one that I ranked higher.
+5. A print that I ranked lower never pushes out one that I ranked higher. One that's left out
+   couldn't join a row or start one, even if those below it were taken out of the layout.
 6. No paper appears or vanishes: what's on the rolls is the reserve plus what's left of everyone's
    allowances.
 7. Only I spend my allowance, only a curator changes it, and no other photographer sees my orders.

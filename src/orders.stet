@@ -19,7 +19,7 @@ const max_orders_each = 1_000
 pub fn add_routes(edit router: http.Router<Text>) {
   router.read("GET /orders/:id", show)
   router.read("GET /exhibitors/:id/orders", list)
-  router.with(http.Options { max_body: 512 << 10, cpu: 1s }, group => {
+  router.with(http.Options { max_body: 512 << 10, cpu: 3s }, group => {
     group.read("POST /previews", preview)
     group.write("POST /orders", place)
   })

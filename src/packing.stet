@@ -168,6 +168,43 @@ fn Packing.repacked_with(self, piece: Piece) -> Packing? {
   if repacked.add_all(pieces) { repacked } else { none }
 }
 
+// Returns the same rows on the same rolls, with just the pieces whose ids are below `end`.
+pub fn Packing.up_to(self, end: Int) -> Packing {
+  claim result.length_mm <= @length_mm
+  claim every piece: Piece {
+    result.copies_of(piece) == if piece.id < end { @copies_of(piece) } else { 0 }
+  }
+
+  var kept = Packing { rolls: @rolls }
+  for done, shelf in @shelves {
+    invariant kept.length_mm <= @shelves[..done].sum(it => it.length_mm)
+    invariant every piece: Piece {
+      kept.copies_of(piece)
+        == if piece.id < end { @shelves[..done].sum(it => it.copies_of(piece)) } else { 0 }
+    }
+
+    kept.rolls[shelf.roll].left_mm += shelf.length_mm
+    shorter = shelf.up_to(end)
+    if not shorter.spots.is_empty() { kept.add_shelf(shorter) }
+  }
+
+  kept
+}
+
+fn Shelf.up_to(self, end: Int) -> Shelf {
+  claim result.length_mm <= @length_mm
+  claim every piece: Piece {
+    result.copies_of(piece) == if piece.id < end { @copies_of(piece) } else { 0 }
+  }
+
+  var kept = Shelf { roll: @roll }
+  for spot in @spots {
+    if spot.piece.id < end { kept.add(spot) }
+  }
+
+  kept
+}
+
 // Moves each row to the narrowest roll that holds it, and of those to the one that's nearest its
 // end. The charge is the same, and the wide paper is kept for the prints that need it.
 pub fn Packing.spare_wide_rolls(edit self) {

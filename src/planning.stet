@@ -1,7 +1,7 @@
 // Decides which prints of a ranked list to accept, and lays them out.
 part lemmas/planning
 
-import ./packing { Packing, Piece, Shelf, Stock }
+import ./packing { Addition, Packing, Piece, Shelf, Stock }
 import ./paper { Roll }
 import ./strips { Print, Strip }
 
@@ -26,7 +26,7 @@ pub spec fn Layout.accounts_for(self, prints: [Print]) -> Bool {
 }
 
 // Goes down the list, and accepts each print that fits along with those that are accepted already.
-// An accepted print may move, but is never dropped. `rolls` has each roll with its id.
+// An accepted print may move, and is only dropped for a higher one. `rolls` has each roll's id too.
 pub fn plan(prints: [Print], rolls: [(Text, Roll)], budget_mm: Int) -> Layout {
   require budget_mm >= 0
 
@@ -40,17 +40,26 @@ pub fn plan(prints: [Print], rolls: [(Text, Roll)], budget_mm: Int) -> Layout {
   // The rows are never longer than what there is to spend.
   claim result.rows.sum(row => row.strip.length_mm) <= budget_mm
 
-  var draft = Draft(prints, rolls, budget_mm)
-  for at, print in prints {
-    invariant draft.budget_mm() == budget_mm
+  var draft = Draft(prints, rolls, budget_mm), at = 0
+  while at < prints.size {
+    invariant at >= 0 and draft.budget_mm() == budget_mm
     invariant every piece: Piece {
       draft.copies_of(piece) == Int(piece.id < at and is_from(prints, piece))
     }
 
-    draft.offer(piece_of(at, print), print)
+    is_accepted = draft.offer(piece_of(at, prints[at]), prints[at])
 
     // While everything fits, rows stay on the widest rolls, where later prints can join them.
     if at == prints.size - 1 or not draft.refused.is_empty() { draft.settle(prints) }
+
+    // Repacking for this print can show that a higher one would have fitted, so go back to that
+    // one. This ends, since it's then accepted, and the prints above it keep their answers.
+    if is_accepted and draft.first_displaced(prints) is some(higher) {
+      draft.rewind(higher.id)
+      at = higher.id
+    } else {
+      at += 1
+    }
   }
 
   draft.layout(prints, rolls)
@@ -129,7 +138,8 @@ fn Draft.packing(self, print: Print) -> edit Packing {
   @by_paper.get(print.paper) else panic("each paper in the list has a packing")
 }
 
-fn Draft.offer(edit self, piece: Piece, print: Print) {
+// Returns whether the piece was accepted.
+fn Draft.offer(edit self, piece: Piece, print: Print) -> Bool {
   proved require @copies_of(piece) == 0 and every other: Piece { @copies_of(other) <= 1 }
   claim every other: Piece {
     @copies_of(other) == (old self).copies_of(other) + Int(other == piece)
@@ -139,17 +149,18 @@ fn Draft.offer(edit self, piece: Piece, print: Print) {
 
   grown = @packing(print).with_piece(piece) else {
     @refused.push((piece, :out_of_paper))
-    return
+    return false
   }
 
   extra_mm = grown.length_mm - @packing(print).length_mm
   if extra_mm > @left_mm {
     @refused.push((piece, :over_allowance))
-    return
+    return false
   }
 
   @left_mm -= extra_mm
   @by_paper[print.paper] = grown
+  true
 }
 
 // A long list's packing isn't always the best, so repacking it or moving its rows to narrower rolls
@@ -182,14 +193,50 @@ fn Draft.retry_refused(edit self, prints: [Print]) {
     }
 
     print = prints[piece.id]
-    if @packing(print).cheapest_addition(piece) is some(addition)
-        and addition.extra_mm <= @left_mm {
+    if @room_for(piece, print) is some(addition) {
       @left_mm -= addition.extra_mm
       @packing(print).add(addition)
     } else {
       @refused.push((piece, reason))
     }
   }
+}
+
+// A place for the piece that's within the budget, and moves no other piece.
+fn Draft.room_for(self, piece: Piece, print: Print) -> Addition? {
+  addition = try @packing(print).cheapest_addition(piece)
+  if addition.extra_mm <= @left_mm { addition } else { none }
+}
+
+// The highest refused piece that would have room if the ones below it were taken out.
+fn Draft.first_displaced(self, prints: [Print]) -> Piece? {
+  claim if result is some(piece) { @copies_of(piece) > 0 }
+
+  for (piece, _) in @refused {
+    var above = copy self
+    above.rewind(piece.id)
+    if above.room_for(piece, prints[piece.id]) is not none { return piece }
+  }
+
+  none
+}
+
+// Forgets the prints from this position on. The others stay in their rows.
+fn Draft.rewind(edit self, at: Int) {
+  claim @budget_mm() == (old self).budget_mm()
+  claim every piece: Piece {
+    @copies_of(piece) == if piece.id < at { (old self).copies_of(piece) } else { 0 }
+  }
+
+  var freed_mm = 0
+  for _, edit packing in @by_paper {
+    kept = packing.up_to(at)
+    freed_mm += packing.length_mm - kept.length_mm
+    packing = kept
+  }
+
+  @left_mm += freed_mm
+  @refused.retain(((piece, _)) => piece.id < at)
 }
 
 // Why a print would be left out even if the rolls were endless.

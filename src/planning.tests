@@ -138,11 +138,13 @@ fn expect_sound(job: Job) {
   expect ranks.sorted() == job.prints().map(print => print.rank)
 }
 
+// A print that a shorter list gets is only lost from a longer one if a higher print is gained.
 fn expect_ranks_kept(job: Job) {
   var before = List<Int>()
   for count in 0..=job.wanted.size {
     accepted = plan(job.prints()[..count], job.rolls(), job.budget).accepted()
-    expect before.all(rank => accepted.has(rank))
+    gained = accepted.filter(rank => not before.has(rank))
+    expect before.all(rank => accepted.has(rank) or gained.any(higher => higher < rank))
     before = accepted
   }
 }
@@ -268,6 +270,13 @@ test "nor does it in a long list, on one paper or two" {
       expect_no_place_taken(job)
     }
   }
+}
+
+test "an accepted print gives way once the planner finds that a higher one would have fitted" {
+  job = long_job(469)
+  expect plan(job.prints()[..15], job.rolls(), job.budget).accepted().last_items(2) == [10, 12]
+  expect plan(job.prints()[..16], job.rolls(), job.budget).accepted().last_items(2) == [10, 11]
+  expect_ranks_kept(job)
 }
 
 // These two are rare. A search of many jobs found them.

@@ -13,7 +13,7 @@ import ./state { Cause, Note, Spoil, State, Status, database }
 
 pub fn add_routes(edit router: http.Router<Text>) {
   router.read("GET /awaiting-reprint", list_waiting)
-  router.with(http.Options { cpu: 1s }, group => {
+  router.with(http.Options { cpu: 3s }, group => {
     group.write("POST /rows/:id/spoil", spoil)
     group.write("POST /rows/:id/reprint", retry)
   })
