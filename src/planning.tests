@@ -90,6 +90,12 @@ test "a small print isn't left out for a larger one that ranks below it" {
   expect layout.accepted().first_items(11) == [1, 2, 3, 4, 5, 6, 7, 8, 9, 10, 11]
 }
 
+test "twelve prints of one size go in three full rows, if the allowance only covers that" {
+  prints = on_matte(List.filled(12, (200, 250)))
+  layout = plan(prints, with_ids([roll("matte", 1_118, 30_000)]), 600)
+  expect layout.accepted().size == 12
+}
+
 // Small numbers, so that ties and exact fits are common.
 type Kind = matte | gloss
 type Small = Int where 1 <= it <= 12
