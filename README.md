@@ -72,9 +72,11 @@ side, 10 m for a border, and 10 km for a roll or a grant.
 ## How good the layouts are
 If an order has up to ten prints on each paper, the service searches every arrangement, so the charge
 is the least that rows allow. That number drops if a paper has five or more nearly finished rolls,
-which are those with less left than the prints' longer sides, end to end. Longer lists get a good
-layout that may not be the shortest. The largest order takes about 20 ms, or a few tenths of a second
-on a thousand nearly finished rolls.
+which are those with less left than the prints' longer sides, end to end. A paper's prints also get
+the least length, however many there are, if they're all of one size and its widest roll isn't nearly
+finished. Other lists get a good layout that may not be the shortest, and so may leave out a print
+that a better one would hold. The largest order takes about 20 ms, and has taken up to 0.7 s on a
+thousand nearly finished rolls.
 
 ## What's proved, and what isn't
 ### Proved of the saved data, whichever route changes it
@@ -120,7 +122,8 @@ order took, since every member can see what's left of each roll.
 ### Only tested
 - That the charge is the least possible, and that each print is accepted if there's room for it. Lists
   of up to ten prints on a paper are compared with a separate search of every layout, on one roll or
-  several. For longer lists, the tests only ask that no print is left out while there's plainly room.
+  several, and so are series of up to 40 prints of one size. For other lists, the tests only ask that
+  no print is left out while there's plainly room, counting the room that lower prints have.
 - That a lower print never pushes out a higher one, and that a row goes on the narrowest roll.
 - That a valid request is accepted, and that a reprint is made when there's paper for it.
 - Signing in, reading and writing JSON, paging, and the replies other than an order. This includes

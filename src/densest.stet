@@ -36,6 +36,8 @@ fn Packing.add_all(edit self, take pieces: List<Piece>) -> Bool {
 
 fn Piece.area(self) -> Int { @width_mm * @height_mm }
 
+fn Piece.sides(self) -> (Size, Size) { (min(@width_mm, @height_mm), max(@width_mm, @height_mm)) }
+
 fn Shelf.has(self, piece: Piece) -> Bool {
   claim result == (@copies_of(piece) > 0)
 
@@ -54,7 +56,23 @@ fn Packing.densest_shelf(self, first: Piece, spots: [Spot]) -> Shelf? {
   claim if result is some(shelf) { shelf.is_drawn_from(first, spots) }
 
   shelves = first.both_ways().filter_map(spot => @filled_shelf(spot, spots))
+
+  // The densest rows can leave an awkward number over. If all are of one size, that's avoidable.
+  if shelves is [upright, turned] and spots.all(spot => spot.piece.sides() == first.sides()) {
+    return if upright_rows(spots.size / 2, upright, turned) > 0 { upright } else { turned }
+  }
+
   shelves.max_by(shelf => shelf.spots.sum(spot => spot.piece.area()) / shelf.length_mm)
+}
+
+// How many rows are like `upright` in the shortest mix of these two that holds `count` pieces.
+fn upright_rows(count: Int, upright: Shelf, turned: Shelf) -> Int {
+  lengths = List.filled_by(count.ceil_div(upright.spots.size) + 1, rows => {
+    others = max(count - rows * upright.spots.size, 0)
+    rows * upright.length_mm + others.ceil_div(turned.spots.size) * turned.length_mm
+  })
+
+  lengths.find_min_by(length_mm => length_mm) else panic("no upright rows is always a choice")
 }
 
 // Fills the width beside `first` with the longest spots that don't lengthen the row.
