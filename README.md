@@ -98,12 +98,13 @@ These hold of a new service, and every change keeps them. Data that an earlier r
 checked again. The proofs trust the library's store.
 
 ### Proved of an order, from the list to the reply
-- Each print goes to the planner with the rank, size, border and paper that were asked for.
+- Each print goes to the planner with the rank, title, size, border and paper that were asked for.
 - The layout has each print once, either placed or left out, and no others. It's never longer than
   what's left of the allowance. A reprint's layout is never longer than the reserve.
 - Saving a layout cuts just its prints, and charges just its length.
 - An order is shown with its saved charge and all of the rows that it was charged for, and with no
-  other order's. Each print there has its saved size, border and place.
+  other order's. Each print there has its saved rank, title, size, border and place. Every reprint
+  is shown too, and so is every print that was left out, with its saved reason.
 
 These are proofs of each step. The few lines of a route that join the steps are only tested. A planner
 that left out every print would also pass them, so which prints are accepted is only tested.

@@ -19,7 +19,8 @@ pub data PrintView is Json {
 }
 
 pub fn print_view(placed: Placement) -> PrintView {
-  // The printer is told the print's own size and place, and a space that's just big enough for it.
+  // The printer is told which print it is, its own size and place, and a space that just holds it.
+  claim (result.rank, result.title) == (placed.print.rank, placed.print.title)
   claim (result.width_mm, result.height_mm) == (placed.print.width_mm, placed.print.height_mm)
   claim (result.border_mm, result.paper) == (placed.print.border_mm, placed.print.paper)
   claim (result.x_mm, result.is_turned) == (placed.x_mm, placed.is_turned)

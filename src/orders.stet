@@ -10,7 +10,7 @@ import ./access
 import ./layouts { LeftOutView, PlannedRowView, RowView }
 import ./paging { Page, Wanted }
 import ./paper { PaperName, Side, paper_type }
-import ./planning { Layout }
+import ./planning { Layout, LeftOut }
 import ./state { Order, State, database }
 import ./strips { Border, Print }
 
@@ -41,11 +41,12 @@ type RankedList = List<WantedPrint> where 1 <= it.size <= 200, "must have 1 to 2
 data NewOrder is Json { prints: RankedList }
 
 fn NewOrder.ranked(self) -> List<Print> {
-  // Each print has the rank, the size, the border and the paper that were asked for.
+  // Each print has the rank, the title, the size, the border and the paper that were asked for.
   claim result.size == @prints.size
   claim every at, print in result {
     wanted = @prints[at]
     print.rank == at + 1
+      and print.title == wanted.title
       and (print.width_mm, print.height_mm) == (wanted.width_mm, wanted.height_mm)
       and (print.border_mm, print.paper) == (wanted.border_mm, paper_type(wanted.paper))
   }
@@ -115,6 +116,22 @@ fn view(state: State, id: Str) -> OrderView {
   claim if succeeds {
     every shown in result.rows {
       state.rows.row(shown.id) is some(row) and shown == layouts.row_view(shown.id, row)
+    }
+  }
+
+  // Nor is a reprint missing, or a print that was left out.
+  claim if succeeds {
+    every row_id: Text {
+      if state.rows.row(row_id) is some(row) and row.order == id and row.reprint_of is not none {
+        result.reprints.has(layouts.row_view(row_id, row))
+      }
+    }
+  }
+
+  claim if succeeds and state.orders.row(id) is some(saved) {
+    result.left_out.size == saved.left_out.size and every at, shown in result.left_out {
+      LeftOut { print, reason } = saved.left_out[at]
+      (shown.rank, shown.title, shown.reason) == (print.rank, print.title, reason)
     }
   }
 
