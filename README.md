@@ -82,6 +82,7 @@ thousand nearly finished rolls.
 ### Proved of the saved data, whichever route changes it
 - No two prints overlap, in a row or between rows. Each lies within a roll of its own paper type.
   This rests on the first of the checks below, and not on the planner.
+- A roll's paper type and width never change.
 - An order's charge is the length of its rows, not counting reprints, and no row is longer than its
   longest print.
 - An allowance is charged for its owner's orders and nothing else. An order is never changed.

@@ -55,13 +55,14 @@ pub fn Row.reprinted_mm(self) -> Int {
 
 // Whether the row's status is what its reports call for. A change may record a report and make the
 // reprint at once, and so skip `awaiting_reprint`.
-fn Row.follows_reports(self, was: Status) -> Bool {
+fn Row.follows_reports(self, was: Status, earlier_cause: Cause?) -> Bool {
   cause = @spoil?.cause
   match @status {
     :good => was is :good and @spoil is none
     :spoiled_by_photographer =>
       was is :good | :spoiled_by_photographer and cause != :shop and @spoil is not none
-    :awaiting_reprint | :reprinted => cause == :shop or was is :awaiting_reprint
+    :awaiting_reprint | :reprinted =>
+      cause == :shop or (was is :awaiting_reprint and cause == earlier_cause)
   }
 }
 
@@ -294,7 +295,8 @@ pub State is saved_state.Stored {
 
     is_blamed = rows.all_changes(
       before.rows,
-      (_, was, now) => now is not some(row) or row.follows_reports(was?.status else :good),
+      (_, was, now) => now is not some(row)
+        or row.follows_reports(was?.status else :good, was?.spoil?.cause),
     )
     blame_decides = tx.keeps_rule("a row is owed a reprint just when the shop is blamed", is_blamed)
     proved require blame_decides
@@ -308,6 +310,13 @@ pub State is saved_state.Stored {
     tx.guard_rule("a reprint has the spoiled row's prints, and belongs to its order", is_whole)
 
     // Where rows lie.
+    is_same_roll = rolls.all_changes(before.rolls, (_, was, now) => {
+      was is none or (was?.paper == now?.paper and was?.width_mm == now?.width_mm)
+    })
+
+    rolls_stay = tx.keeps_rule("a roll keeps its paper and its width", is_same_roll)
+    proved require rolls_stay
+
     is_on_new_paper = rows.all_changes(before.rows, (_, was, now) => {
       row = now else return false
       if was is some(earlier) {

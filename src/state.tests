@@ -88,6 +88,14 @@ test "only a curator adds a roll or changes what's granted" {
     == "only a curator changes what's granted"
 }
 
+test "a roll keeps its paper and its width" {
+  (paper, width_mm) = each(("gloss", 610), ("matte", 611))
+  roll = Roll { paper, width_mm, length_mm: 1_000 }
+  role = each(Role.photographer, :curator)
+  expect broken_by("awa", role, state => state.rolls.put("roll", roll))
+    == "a roll keeps its paper and its width"
+}
+
 fn print(rank: Int, width_mm: Side = 200) -> Print {
   Print { rank, title: "", paper: "matte", width_mm, height_mm: 100, border_mm: 0 }
 }
@@ -190,6 +198,12 @@ test "the shop can't get out of a reprint that it owes" {
   status = each(Status.good, :spoiled_by_photographer)
   expect broken_by("moussa", :printer, state => mark(edit state, status, :shop), good) == blame_rule
   expect broken_by("moussa", :printer, state => mark(edit state, status, :photographer), owed)
+    == blame_rule
+}
+
+test "the blame for a row that's owed a reprint can't move to the photographer" {
+  before = ordered_and_marked(:awaiting_reprint, :shop)
+  expect broken_by("moussa", :printer, state => reprint(edit state, "new", :photographer), before)
     == blame_rule
 }
 
