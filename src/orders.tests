@@ -63,6 +63,23 @@ test "orders are listed for their photographer and for staff, and nobody else" {
   })
 }
 
+test "each page of a photographer's list has only their orders, even with another's cursor" {
+  with_server(() => {
+    _ = signed_in("director").add_roll("matte", 610, 5_000)
+    (awa, seydou) = (exhibitor("awa", 500), exhibitor("seydou", 500))
+    placed = [awa, seydou, awa, seydou].map(person => person.order([(100, 100)]))
+    path = "/exhibitors/{awa.id}/orders?limit=1"
+
+    first = awa.client.get(path)
+    second = awa.client.get("{path}&from={first.text_at("next")}")
+    expect first.json_at("items") == "[{placed[0].body}]"
+    expect second.json_at("items") == "[{placed[2].body}]" and second.json_at("next") == "null"
+
+    others = seydou.client.get("/exhibitors/{seydou.id}/orders?limit=1").text_at("next")
+    expect awa.client.get("{path}&from={others}").body == first.body
+  })
+}
+
 // How much of each roll is left is public, so the two orders take the same length of it.
 test "nobody but its photographer and staff can tell what an order has" {
   set_time_limit(2m)
