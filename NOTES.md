@@ -15,6 +15,15 @@ SPEC.md is silent on these. Each has the answer that the program gives today.
   reprint waits for paper.
 - **Do the blade or the printer need room?** None is added. Prints touch, and a roll's width and
   length are what can be printed on.
+- **How short must a long list's layout be?** More than ten prints of mixed sizes on a paper aren't
+  searched in full, so they can cost a few percent more than the least, or lose a print that would
+  just fit. Each further print that's searched triples the work, and other orders wait for it.
+- **May staff act for themselves?** Yes. A printer who exhibits can blame the shop for their own
+  rows, and a curator can grant themselves length. Each is recorded with who did it.
+- **Does a waiting reprint have first call on new paper?** No. A curator can grant it away, and an
+  order can take the roll, before the printer asks again.
+- **May every member see what's left of each roll?** Yes, and anyone may join. So they can tell how
+  much paper an order took, though not whose it was.
 
 ## Rules that must always hold
 1. No print overlaps another, or runs off the side or the end of its roll.

@@ -67,7 +67,8 @@ Lists other than the rolls come in pages: pass `limit`, and the last page's `nex
 `idempotency-key` header with an order or a grant, and a retry within a day isn't done twice.
 
 The limits are 1,000 rolls, 200 prints in an order, 1,000 orders for each exhibitor, 100 m for a
-side, 10 m for a border, and 10 km for a roll or a grant.
+side, 10 m for a border, and 10 km for a roll or a grant. A paper's name may have 80 bytes, a title
+200 and a note 1,000.
 
 ## How good the layouts are
 If an order has up to ten prints on each paper, the service searches every arrangement, so the charge
@@ -127,6 +128,7 @@ order took, since every member can see what's left of each roll.
   several, and so are series of up to 40 prints of one size. For other lists, the tests only ask that
   no print is left out while there's plainly room, counting the room that lower prints have.
 - That a lower print never pushes out a higher one, and that a row goes on the narrowest roll.
+- That a reply shows no row twice, and so that the lengths in it add up to its charge.
 - That a valid request is accepted, and that a reprint is made when there's paper for it.
 - Signing in, reading and writing JSON, paging, and the replies other than an order. This includes
   that the cause that's saved for a spoiled row is the one that the printer sent.
