@@ -1,5 +1,5 @@
 import server/scenarios
-import ./scenes { exhibitor, hire, signed_in, sign_up, with_server }
+import ./scenes { exhibitor, hire, list_of, signed_in, sign_up, with_server }
 
 with scenarios
 
@@ -20,6 +20,21 @@ test "a roll needs a paper type, a width and a length" {
     expect director.add_roll(" ", 610, 30_000).status() == 400
     expect director.add_roll("matte", 0, 30_000).status() == 400
     expect director.add_roll("matte", 610, -1).status() == 400
+  })
+}
+
+test "a paper whose name grows when it's listed can be ordered and restocked by that name" {
+  with_server(() => {
+    director = signed_in("director")
+    expect director.add_roll("İ".repeat(40), 610, 1_000).status() == 201
+    awa = exhibitor("awa", 1_000)
+    listed = awa.client.get("/rolls").text_at("items.0.paper")
+
+    expect awa.client.post("/previews", list_of([(300, 400)], listed)).int_at("charge_mm") == 300
+    expect awa.order([(300, 400)], listed).int_at("charge_mm") == 300
+    expect director.add_roll(listed, 610, 1_000).status() == 201
+    expect awa.client.get("/rolls").text_at("items.1.paper") == listed
+    expect director.add_roll("a".repeat(81), 610, 1_000).status() == 400
   })
 }
 

@@ -51,13 +51,15 @@ pub fn exhibitor(name: Str, share_mm: Int) -> Person {
 
 data Wanted is Json { paper: Text, width_mm: Int, height_mm: Int }
 
-// The body of an order for prints of these widths and heights, on matte and with no borders.
-pub fn list_of(sizes: [(Int, Int)]) -> Text {
-  prints = sizes.map(((width_mm, height_mm)) => Wanted { paper: "matte", width_mm, height_mm })
+// The body of an order for prints of these widths and heights, with no borders.
+pub fn list_of(sizes: [(Int, Int)], paper: Str = "matte") -> Text {
+  prints = sizes.map(((width_mm, height_mm)) => Wanted { paper, width_mm, height_mm })
   json.object().put("prints", prints).finish()
 }
 
-pub fn Person.order(self, sizes: [(Int, Int)]) -> Reply { @client.post("/orders", list_of(sizes)) }
+pub fn Person.order(self, sizes: [(Int, Int)], paper: Str = "matte") -> Reply {
+  @client.post("/orders", list_of(sizes, paper))
+}
 
 pub fn Person.correct_roll(self, roll: Str, length_mm: Int) -> Reply {
   @client.put("/rolls/{roll}/length", json.object().put("length_mm", length_mm).finish())
