@@ -38,6 +38,7 @@ SPEC.md is silent on these. Each has the answer that the program gives today.
    allowances.
 7. Only I spend my allowance, only a curator changes it, and no other photographer sees my orders.
 8. The grants that are listed for me add up to what I've been granted.
+9. I can order any paper by the name that the list of rolls gives it.
 
 ## Other rules
 - A curator can give any role up to curator, to someone below them. Only a director can dismiss a

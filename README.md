@@ -67,8 +67,9 @@ Lists other than the rolls come in pages: pass `limit`, and the last page's `nex
 `idempotency-key` header with an order or a grant, and a retry within a day isn't done twice.
 
 The limits are 1,000 rolls, 200 prints in an order, 1,000 orders for each exhibitor, 100 m for a
-side, 10 m for a border, and 10 km for a roll or a grant. A paper's name may have 80 bytes, a title
-200 and a note 1,000.
+side, 10 m for a border, and 10 km for a roll or a grant. A title may have 200 bytes, and a note
+1,000. A paper's name may have 80 characters (Unicode code points), counted as `GET /rolls` shows it:
+in lower case, and without spaces at either end. A few letters become two there, as "ß" becomes "ss".
 
 ## How good the layouts are
 If an order has up to ten prints on each paper, the service searches every arrangement, so the charge
@@ -130,6 +131,7 @@ order took, since every member can see what's left of each roll.
 - That a lower print never pushes out a higher one, and that a row goes on the narrowest roll.
 - That a reply shows no row twice, and so that the lengths in it add up to its charge.
 - That a valid request is accepted, and that a reprint is made when there's paper for it.
+- That a paper's name is accepted as `GET /rolls` shows it, and means the same paper.
 - Signing in, reading and writing JSON, paging, and the replies other than an order. This includes
   that the cause that's saved for a spoiled row is the one that the printer sent.
 - The rest of privacy: that a photographer's own list has only their orders, that they can't see

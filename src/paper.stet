@@ -11,9 +11,10 @@ pub data Roll { paper: Text, width_mm: Side, length_mm: Int, used_mm: Int = 0 }
 
 pub fn Roll.left_mm(self) -> Int { @length_mm - @used_mm }
 
-// A paper type as someone typed it.
+// A paper type as someone typed it. The limit is on the spelling that's stored, which may be the
+// longer, so that if one spelling of a paper is accepted then all of them are.
 pub type PaperName = Text
-  where it.size <= 80 and not unicode.trim(it).is_empty(), "must have 1 to 80 bytes"
+  where 1 <= unicode.name_key(it).char_count() <= 80, "must have 1 to 80 characters"
 
 // The one spelling that's stored and compared, so that "Baryté " and "baryté" are the same paper.
 pub fn paper_type(name: PaperName) -> Text { unicode.name_key(name) }

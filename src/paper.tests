@@ -51,3 +51,9 @@ test "that holds of the longest names of each changeable character, and of mixes
     expect_repeats_work(part)
   }
 }
+
+test "a name may have 80 characters, counted as it's listed" {
+  (part, most) = each(("a", 80), ("É", 80), ("e\u{301}", 80), ("İ", 40), ("ß", 40))
+  expect PaperName.of(part.repeat(most)) is not none
+  expect PaperName.of(part.repeat(most + 1)) is none
+}
