@@ -15,13 +15,6 @@ fn open_shop(roll_mm: Int) -> Shop {
   Shop { director, printer, awa, order: order.text_at("id"), row: order.text_at("rows.0.id") }
 }
 
-fn Person.spoil(self, row: Str, cause: Str) -> Reply {
-  @client.post(
-    "/rows/{row}/spoil",
-    json.object().put("cause", cause).put("note", "banding").finish(),
-  )
-}
-
 fn Shop.retry(self) -> Reply { @printer.client.post("/rows/{@row}/reprint", "") }
 
 test "the reserve pays for a row that the shop spoils, and for its reprint's reprint" {

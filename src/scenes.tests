@@ -64,3 +64,10 @@ pub fn Person.order(self, sizes: [(Int, Int)], paper: Str = "matte") -> Reply {
 pub fn Person.correct_roll(self, roll: Str, length_mm: Int) -> Reply {
   @client.put("/rolls/{roll}/length", json.object().put("length_mm", length_mm).finish())
 }
+
+pub fn Person.spoil(self, row: Str, cause: Str) -> Reply {
+  @client.post(
+    "/rows/{row}/spoil",
+    json.object().put("cause", cause).put("note", "banding").finish(),
+  )
+}
