@@ -72,8 +72,7 @@ fn reprint(edit state: State, edit tx: Tx, id: Str) -> List<Text> {
     fail error.conflict("that row isn't awaiting a reprint", code: "not_awaiting_reprint")
   }
 
-  layout =
-    planning.plan_reprint(row.strip, state.rolls.all().to_list(), state.reserve_mm) else return []
+  layout = state.plan_reprint(row) else return []
   row.status = :reprinted
   state.rows.put(id, row)
   for done, planned in layout {

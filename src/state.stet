@@ -116,6 +116,16 @@ pub fn State.cut(edit self, id: Str, planned: PlannedRow, order: Str, reprint_of
   @rows.insert(id, row)
 }
 
+// What would be cut if the printer asked for this row's reprint now.
+pub fn State.plan_reprint(self, row: Row) -> List<PlannedRow>? {
+  planning.plan_reprint(row.strip, @rolls.all().to_list(), @reserve_mm)
+}
+
+// Whether no row is waiting for a reprint that the printer could get by asking.
+pub fn State.has_no_reprint_due(self) -> Bool {
+  @rows.all().values().all(row => row.status is not :awaiting_reprint or @plan_reprint(row) is none)
+}
+
 // Every row lies on a roll of its prints' paper, and no two rows share any of a roll.
 spec fn State.is_cut_cleanly(self) -> Bool {
   on_rolls = every id: Text {
@@ -201,6 +211,19 @@ inline fn are_grants_listed(before: State, after: State) -> Bool {
   })
 
   each_is_paid and each_is_listed
+}
+
+// Whether a change adds a roll, lengthens one or takes back some of a grant.
+inline fn brings_paper(before: State, after: State) -> Bool {
+  no_roll_grows = after.rolls.all_changes(before.rolls, (_, was, now) => {
+    was is some(earlier) and (now?.length_mm else 0) <= earlier.length_mm
+  })
+
+  no_grant_shrinks = after.allowances.all_changes(before.allowances, (exhibitor, _, _) => {
+    after.granted_mm(exhibitor) >= before.granted_mm(exhibitor)
+  })
+
+  not (no_roll_grows and no_grant_shrinks)
 }
 
 // Whether the rows that replace this one in its order have its prints, and no others.
@@ -336,6 +359,9 @@ pub State is saved_state.Stored {
       proved require if before.is_cut_cleanly() { after.is_cut_cleanly() }
       proved require if before.grants_add_up() { after.grants_add_up() }
       proved require if before.are_reprints_exact() { after.are_reprints_exact() }
+
+      // Waiting reprints have first call. Testing this would plan each of them a second time.
+      proved require if brings_paper(before, after) { after.has_no_reprint_due() }
     }
 
     // Who may make the change. Routes refuse first, so these catch one that forgets to.
