@@ -297,12 +297,19 @@ pub State is saved_state.Stored {
     reserve_pays = tx.keeps_rule("the reserve pays for grants and reprints", is_from_reserve)
     proved require reserve_pays
 
-    is_covered = reserve_mm >= 0 or granted + reprinted <= 0
+    is_covered = reserve_mm >= 0 or (granted <= 0 and reprinted <= 0)
     reserve_is_covered = tx.keeps_rule("the reserve is never overspent", is_covered)
     proved require reserve_is_covered
 
-    is_free = reprinted == 0 or allowances.all_changes(before.allowances, (_, _, _) => false)
-    reprints_are_free = tx.keeps_rule("a reprint leaves every allowance as it was", is_free)
+    // A negative grant can set reprints off. Like any grant, it moves an allowance by just the
+    // length that's listed.
+    is_free = reprinted == 0 or allowances.all_changes(before.allowances, (exhibitor, was, now) => {
+      was?.charged_mm == now?.charged_mm
+        and after.granted_mm(exhibitor) < before.granted_mm(exhibitor)
+    })
+
+    reprints_are_free =
+      tx.keeps_rule("only a negative grant moves an allowance with a reprint", is_free)
     proved require reprints_are_free
 
     is_owed = rows.all_changes(before.rows, (_, was, now) => {

@@ -161,16 +161,42 @@ test "the reserve pays for reprints, once, when staff record them" {
   expect broken_by("awa", :photographer, state => reprint(edit state, "first"), before)
     == "only the printer or a curator records a spoiled row"
 
-  from_allowance = broken_by("kadi", :curator, state => {
-    reprint(edit state, "first")
-    grant(edit state, -100)
-  }, before)
-
-  expect from_allowance == "a reprint leaves every allowance as it was"
-
   reprint(edit before, "first")
   expect broken_by("moussa", :printer, state => reprint(edit state, "second"), before)
     == "a row is reprinted once"
+}
+
+// Reprints Awa's row of 100 mm, in the same change as another edit.
+fn broken_by_reprint_with(make_edit: fn(edit State), reserve_mm: Int = 600) -> Text? {
+  var before = festival()
+  order(edit before)
+  before.reserve_mm = reserve_mm
+  broken_by("kadi", :curator, state => {
+    make_edit(edit state)
+    reprint(edit state, "first")
+  }, before)
+}
+
+test "a reprint can follow a negative grant, and can't move an allowance in any other way" {
+  expect broken_by_reprint_with(state => grant(edit state, -100)) is none
+  expect broken_by_reprint_with(state => grant(edit state, 100))
+    == "only a negative grant moves an allowance with a reprint"
+  expect broken_by_reprint_with(state => charge(edit state, 100))
+    == "an allowance pays for its orders alone"
+
+  // The reprint is taken out of the allowance, with no grant or on top of one.
+  rule = "an exhibitor's grants add up to their allowance"
+  expect broken_by_reprint_with(state => raise_allowance(edit state, -100)) == rule
+  expect broken_by_reprint_with(state => {
+    grant(edit state, -50)
+    raise_allowance(edit state, -100)
+  }) == rule
+}
+
+test "a negative grant has to make up the reserve's shortfall before it pays for a reprint" {
+  expect broken_by_reprint_with(state => grant(edit state, -200), reserve_mm: -100) is none
+  expect broken_by_reprint_with(state => grant(edit state, -200), reserve_mm: -101)
+    == "the reserve is never overspent"
 }
 
 fn ordered_and_marked(status: Status, cause: Cause?) -> State {
