@@ -63,6 +63,13 @@ cut, `x_mm` from the left edge, and takes `across_mm` by `along_mm` with its bor
 out as `over_allowance`, `out_of_paper`, `too_wide` or `unknown_paper`. If all of them are, the order
 gets 409 `nothing_fits`.
 
+Waiting reprints have first call on paper. Adding a roll, correcting one to a greater length and a
+negative grant each make every waiting reprint that can then be made, of any paper type, and are
+saved with those reprints or not at all. Rows are tried in the order of `GET /awaiting-reprint`. One
+that still can't be made keeps waiting, and doesn't hold up those after it. Nothing is set aside for
+it, so an order or a grant may take the paper that's left. The replies of those three routes have the
+new rows in `reprints`, in the order made, and show a roll as it is after them.
+
 Lists other than the rolls come in pages: pass `limit`, and the last page's `next` as `from`. Send an
 `idempotency-key` header with an order or a grant, and a retry within a day isn't done twice.
 

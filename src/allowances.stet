@@ -1,10 +1,13 @@
 // Exhibitors' allowances, and the reserve that they're granted from.
 import error
+import format { Flat }
 import json { Json }
 import server/http { Created, Reply, Request, Response, SignedIn }
 import server/verbs { Verbs }
 import ./access { Curator, Printer }
+import ./layouts { RowView }
 import ./paging { Page, Wanted }
+import ./reprints
 import ./state { Allowance, Grant, Note, State, database }
 
 pub fn add_routes(edit router: http.Router<Text>) {
@@ -12,7 +15,9 @@ pub fn add_routes(edit router: http.Router<Text>) {
   router.read("GET /exhibitors", list)
   router.read("GET /exhibitors/:id", show)
   router.read("GET /exhibitors/:id/grants", list_grants)
-  router.write("POST /exhibitors/:id/grants", add_grant)
+  router.with(reprints.bringing_paper, group => {
+    group.write("POST /exhibitors/:id/grants", add_grant)
+  })
 }
 
 data ReserveView is Json { reserve_mm: Int }
@@ -64,6 +69,7 @@ type GrantLength = Int
   where -10_000_000 <= it <= 10_000_000 and it != 0, "must be -10000000 to 10000000, and not 0"
 
 data NewGrant is Json { length_mm: GrantLength, note: Note = "" }
+data Granted is Json { allowance: Flat<AllowanceView>, reprints: List<RowView> }
 
 // A member's first grant is their share, and makes them an exhibitor.
 fn add_grant(curator: Curator, request: Request, id: Str, new: NewGrant) -> Response {
@@ -72,7 +78,13 @@ fn add_grant(curator: Curator, request: Request, id: Str, new: NewGrant) -> Resp
     allowance = move_from_reserve(edit state, id, new.length_mm)
     grant = Grant { length_mm: new.length_mm, note: new.note, curator: tx.user_id, at: tx.now }
     state.grants.insert((id, tx.new_id()), grant)
-    Created(view(id, member.name, allowance)).respond()
+    made = if new.length_mm < 0 {
+      reprints.make_waiting(edit state, edit tx)
+    } else {
+      List<RowView>()
+    }
+
+    Created(Granted { allowance: Flat(view(id, member.name, allowance)), reprints: made }).respond()
   })
 }
 

@@ -33,7 +33,10 @@ fn column(reply: Reply, list: Str, field: Str) -> List<Text> {
 }
 
 fn Person.waiting(self) -> List<Text> { column(@client.get("/awaiting-reprint"), "items", "id") }
-fn Person.ask_for(self, row: Str) -> Reply { @client.post("/rows/{row}/reprint", "") }
+
+fn Person.with_key(self, key: Str) -> Person {
+  Person { id: @id, client: @client.with_header("idempotency-key", key) }
+}
 
 // Whatever has been reprinted, it has cost Awa nothing.
 fn Shop.expect_left(self, waiting: [Text], reserve_mm: Int) {
@@ -67,5 +70,60 @@ test "a new roll goes to the waiting reprints before an order can take it" {
     for at in 0..2 {
       expect orders.json_at("items.{at}.reprints") == "[{added.json_at("reprints.{at}")}]"
     }
+  })
+}
+
+test "a new roll reprints the rows that it can, and one that it can't holds up no other" {
+  with_server(() => {
+    shop = open_shop()
+    (length_mm, made, waiting, reserve_mm) =
+      each((600, shop.a, shop.b, 100), (450, shop.b, shop.a, 50))
+    added = shop.director.add_roll("rag", 610, length_mm)
+    expect column(added, "reprints", "reprint_of") == [made]
+    expect added.int_at("reprints.0.start_mm") == 0
+    shop.expect_left([waiting], reserve_mm)
+  })
+}
+
+test "nothing is set aside for a row that still can't be made" {
+  with_server(() => {
+    shop = open_shop()
+    expect shop.director.add_roll("rag", 610, 399).json_at("reprints") == "[]"
+    shop.expect_left([shop.a, shop.b], reserve_mm: 399)
+
+    granted = shop.director.grant(shop.modibo, 399)
+    expect granted.status() == 201 and granted.json_at("reprints") == "[]"
+    shop.expect_left([shop.a, shop.b], reserve_mm: 0)
+  })
+}
+
+test "a roll that's corrected to a greater length goes to the waiting reprints" {
+  with_server(() => {
+    shop = open_shop()
+    corrected = shop.director.correct_roll(shop.rag, 1_400)
+    expect corrected.status() == 200 and corrected.int_at("left_mm") == 0
+    expect column(corrected, "reprints", "reprint_of") == [shop.a]
+    expect corrected.int_at("reprints.0.start_mm") == 900
+    shop.expect_left([shop.b], reserve_mm: 0)
+  })
+}
+
+test "a negative grant goes to the waiting reprints, once however often it's sent" {
+  with_server(() => {
+    shop = open_shop()
+    expect shop.director.correct_roll(shop.matte, 0).json_at("reprints") == "[]"
+    shop.expect_left([shop.a, shop.b], reserve_mm: -1_000)
+    expect shop.director.add_roll("rag", 610, 1_000).json_at("reprints") == "[]"
+
+    director = shop.director.with_key("take back")
+    granted = director.grant(shop.modibo, -500)
+    expect granted.int_at("granted_mm") == 500 and granted.int_at("charged_mm") == 0
+    expect column(granted, "reprints", "reprint_of") == [shop.a]
+    shop.expect_left([shop.b], reserve_mm: 0)
+
+    again = director.grant(shop.modibo, -500)
+    expect again.status() == 201 and again.body == granted.body
+    expect shop.modibo.left_mm() == 500
+    shop.expect_left([shop.b], reserve_mm: 0)
   })
 }

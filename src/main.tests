@@ -25,14 +25,20 @@ fn set_up_photographer(name: Str) -> Customer {
   _ = photographer.client.post("/previews", wanted)
   rows = [0, 1].map(_ => photographer.client.post("/orders", wanted).text_at("rows.0.id"))
 
-  // The roll is used up, so both reprints wait. Then there's paper, and one of them is made.
+  // The roll is used up, so both reprints wait until there's paper.
   for row in rows {
     _ = director.client.post("/rows/{row}/spoil", `{"cause":"shop","note":"a"}`)
   }
 
   _ = director.correct_roll(roll, 10_000)
-  _ = director.client.post("/rows/{rows[0]}/reprint", "")
-  _ = director.grant(photographer, 1_000)
+  _ = director.grant(photographer, 1_210)
+
+  // The printer asks for one reprint and gets it, and another is left waiting.
+  awkward = director.spoil_awkward_row(photographer, "{name} silk")
+  _ = director.correct_roll(awkward.stub, 0)
+  _ = director.ask_for(awkward.id)
+  _ = director.add_roll("{name} rag", 610, 210)
+  _ = director.spoil(photographer.order([(600, 210)], "{name} rag").text_at("rows.0.id"), "shop")
 
   Customer {
     people: [photographer.client],

@@ -11,6 +11,10 @@ import ./planning { times_placed }
 import ./strips { Print }
 import ./state { Cause, Note, Spoil, State, Status, database }
 
+// For the routes that call `make_waiting`. Until one of them succeeds, the rows go on waiting and
+// no paper can be brought, so they get all the time that a route can have.
+pub const bringing_paper = http.Options { cpu: 60s }
+
 pub fn add_routes(edit router: http.Router<Text>) {
   router.read("GET /awaiting-reprint", list_waiting)
   router.with(http.Options { cpu: 3s }, group => {
@@ -58,6 +62,26 @@ fn retry(printer: Printer, request: Request, id: Str) -> Response {
 
     outcome(state, id, reprints)
   })
+}
+
+// Makes every waiting reprint that can be made, and returns the new rows in the order that they're
+// cut. A change that brings paper ends with this, so that nothing else can take the paper first.
+pub fn make_waiting(edit state: State, edit tx: Tx) -> List<RowView> {
+  claim identical(state.allowances, old state.allowances)
+  claim identical(state.orders, old state.orders)
+  claim if succeeds { state.has_no_reprint_due() }
+
+  // A long row isn't searched in full, so the planner may find room for it on what a later reprint
+  // leaves, where it found none before. So this goes on until a whole pass makes nothing.
+  var made = List<Text>()
+  loop {
+    made_before = made.size
+    for id in state.rows.all_with_key(it => it.status, Status.awaiting_reprint.name).keys() {
+      made.append(reprint(edit state, edit tx, id))
+    }
+
+    if made.size == made_before { return made.map(id => view(state, id)) }
+  }
 }
 
 // Cuts all of a spoiled row's prints again, and returns the new rows' ids. If there isn't paper for

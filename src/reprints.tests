@@ -1,6 +1,6 @@
 import tasks
 import server/scenarios { Reply }
-import ./scenes { Person, exhibitor, hire, signed_in, with_server }
+import ./scenes { Person, exhibitor, hire, sign_up, signed_in, with_server }
 
 with scenarios
 
@@ -15,7 +15,7 @@ fn open_shop(roll_mm: Int) -> Shop {
   Shop { director, printer, awa, order: order.text_at("id"), row: order.text_at("rows.0.id") }
 }
 
-fn Shop.retry(self) -> Reply { @printer.client.post("/rows/{@row}/reprint", "") }
+fn Shop.retry(self) -> Reply { @printer.ask_for(@row) }
 
 test "the reserve pays for a row that the shop spoils, and for its reprint's reprint" {
   with_server(() => {
@@ -59,8 +59,7 @@ test "a reprint waits for the reserve, even though the roll and the allowance co
     expect printer.client.get("/awaiting-reprint").text_at("items.0.id") == row
     expect shop.retry().text_at("error") == "no_paper"
 
-    _ = director.add_roll("gloss", 610, 1)
-    expect shop.retry().text_at("row.status") == "reprinted"
+    expect director.add_roll("gloss", 610, 1).text_at("reprints.0.reprint_of") == row
     expect shop.retry().text_at("error") == "not_awaiting_reprint"
     expect printer.client.get("/awaiting-reprint").int_at("items.size") == 0
     expect printer.reserve_mm() == 0 and awa.left_mm() == 600
@@ -73,12 +72,25 @@ test "a reprint waits for its own paper, and is laid out again on a narrower rol
     shop = open_shop(400)
     expect shop.printer.spoil(shop.row, "shop").text_at("row.status") == "awaiting_reprint"
 
-    _ = shop.director.add_roll("matte", 610, 400)
+    expect shop.director.add_roll("matte", 610, 400).int_at("reprints.size") == 0
     expect shop.retry().text_at("error") == "no_paper"
 
-    _ = shop.director.add_roll("matte", 432, 400)
-    expect shop.retry().int_at("reprints.size") == 2
+    expect shop.director.add_roll("matte", 432, 400).int_at("reprints.size") == 2
     expect shop.printer.reserve_mm() == 4_400 and shop.awa.left_mm() == 600
+  })
+}
+
+test "the printer gets a waiting reprint by asking, once there's room for it" {
+  with_server(() => {
+    (director, printer, awa) = (signed_in("director"), hire("moussa", "printer"), sign_up("awa"))
+    row = director.spoil_awkward_row(awa, "matte")
+    expect printer.ask_for(row.id).text_at("error") == "no_paper"
+
+    _ = director.correct_roll(row.stub, 0)
+    made = printer.ask_for(row.id)
+    expect made.text_at("row.status") == "reprinted"
+    expect made.text_at("reprints.0.reprint_of") == row.id
+    expect printer.ask_for(row.id).text_at("error") == "not_awaiting_reprint"
   })
 }
 

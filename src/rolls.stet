@@ -1,5 +1,6 @@
 // The festival's stock of paper.
 import error
+import format { Flat }
 import json { Json }
 import server/http { Created, Reply, Request, Response, SignedIn }
 import server/verbs { Verbs }
@@ -7,15 +8,18 @@ import ./access { Curator, Printer }
 import ./layouts { RowView }
 import ./paging { Page, Wanted }
 import ./paper { PaperName, Roll, RollLength, Side, paper_type }
-import ./state { database }
+import ./reprints
+import ./state { State, database }
 
 const max_rolls = 1_000
 
 pub fn add_routes(edit router: http.Router<Text>) {
   router.read("GET /rolls", list)
-  router.write("POST /rolls", add)
-  router.write("PUT /rolls/:id/length", correct_length)
   router.read("GET /rolls/:id/rows", list_rows)
+  router.with(reprints.bringing_paper, group => {
+    group.write("POST /rolls", add)
+    group.write("PUT /rolls/:id/length", correct_length)
+  })
 }
 
 data RollView is Json {
@@ -41,6 +45,14 @@ fn list(_: SignedIn<Text>, request: Request) -> RollList {
   })
 }
 
+// A roll as it is after the reprints that a change to it has set off.
+data Stocked is Json { roll: Flat<RollView>, reprints: List<RowView> }
+
+fn stocked(state: State, id: Str, take made: List<RowView>) -> Stocked {
+  roll = state.rolls.get(id) else panic("a roll is never removed")
+  Stocked { roll: Flat(view(id, roll)), reprints: made }
+}
+
 data NewRoll is Json { paper: PaperName, width_mm: Side, length_mm: RollLength }
 
 fn add(curator: Curator, request: Request, new: NewRoll) -> Response {
@@ -53,7 +65,8 @@ fn add(curator: Curator, request: Request, new: NewRoll) -> Response {
     id = tx.new_id()
     state.rolls.insert(id, roll)
     state.reserve_mm += roll.length_mm
-    Created(view(id, roll)).respond()
+    made = reprints.make_waiting(edit state, edit tx)
+    Created(stocked(state, id, made)).respond()
   })
 }
 
@@ -62,16 +75,18 @@ data NewLength is Json { length_mm: RollLength }
 // For a roll that's damaged, or was entered wrongly. Paper that's gone has to be recorded, or rows
 // would be planned past the roll's real end, so this alone may take the reserve below zero.
 fn correct_length(curator: Curator, request: Request, id: Str, new: NewLength) -> Response {
-  database.write(request, curator, (state, _) => {
+  database.write(request, curator, (state, tx) => {
     var roll = error.found(state.rolls.get(id))
     if new.length_mm < roll.used_mm {
       fail error.conflict("rows already take {roll.used_mm} mm of it", code: "already_used")
     }
 
-    state.reserve_mm += new.length_mm - roll.length_mm
+    added_mm = new.length_mm - roll.length_mm
+    state.reserve_mm += added_mm
     roll.length_mm = new.length_mm
     state.rolls.put(id, roll)
-    http.json_of(200, view(id, roll))
+    made = if added_mm > 0 { reprints.make_waiting(edit state, edit tx) } else { List<RowView>() }
+    http.json_of(200, stocked(state, id, made))
   })
 }
 

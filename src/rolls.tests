@@ -10,7 +10,8 @@ test "a curator adds a roll, and a photographer can't" {
 
     awa = sign_up("awa")
     expect awa.add_roll("matte", 610, 30_000).status() == 403
-    expect awa.client.get("/rolls").json_at("items") == "[{added.body}]"
+    listed = added.body.replace(`,"reprints":[]`, "")
+    expect awa.client.get("/rolls").json_at("items") == "[{listed}]"
   })
 }
 

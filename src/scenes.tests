@@ -71,3 +71,22 @@ pub fn Person.spoil(self, row: Str, cause: Str) -> Reply {
     json.object().put("cause", cause).put("note", "banding").finish(),
   )
 }
+
+pub fn Person.ask_for(self, row: Str) -> Reply { @client.post("/rows/{row}/reprint", "") }
+
+// A waiting row of too many prints to search in full. The planner only finds room for it once
+// `stub`, a roll of 100 x 10, is gone. So shortening that roll leaves a reprint that can be made.
+pub data AwkwardRow { id: Text, stub: Text }
+
+pub fn Person.spoil_awkward_row(self, owner: Person, paper: Str) -> AwkwardRow {
+  _ = @add_roll(paper, 2_000, 30)
+  _ = @grant(owner, 30)
+  sizes =
+    List.filled(3, (20, 60)) + [(30, 20)] + List.filled(3, (30, 50)) + List.filled(6, (60, 10))
+  id = owner.order(sizes, paper).text_at("rows.0.id")
+  _ = @spoil(id, "shop")
+
+  stub = @add_roll(paper, 100, 10).text_at("id")
+  expect @add_roll(paper, 50, 260).json_at("reprints") == "[]"
+  AwkwardRow { id, stub }
+}

@@ -353,10 +353,9 @@ pub State is saved_state.Stored {
         return row == Row { ..earlier, status: row.status, spoil: row.spoil }
       }
 
-      before.rolls.get(row.roll) is some(roll_before)
-        and rolls.get(row.roll) is some(roll)
-        and row.start_mm >= roll_before.used_mm
-        and row.lies_on(roll)
+      // A reprint may be on a roll that this change adds.
+      used_mm = before.rolls.get(row.roll)?.used_mm else 0
+      rolls.get(row.roll) is some(roll) and row.start_mm >= used_mm and row.lies_on(roll)
     })
 
     tx.guard_rule("a row is cut from new paper, and stays as it was cut", is_on_new_paper)
