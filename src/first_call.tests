@@ -1,6 +1,7 @@
 // Waiting reprints have first call on new paper.
-import server/scenarios { Reply, kill, start }
-import ./scenes { Person, exhibitor, signed_in, with_server }
+import tasks
+import server/scenarios { Reply, kill, power_loss, start }
+import ./scenes { Person, exhibitor, sign_up, signed_in, with_server }
 
 with scenarios
 
@@ -125,5 +126,93 @@ test "a negative grant goes to the waiting reprints, once however often it's sen
     expect again.status() == 201 and again.body == granted.body
     expect shop.modibo.left_mm() == 500
     shop.expect_left([shop.b], reserve_mm: 0)
+  })
+}
+
+test "a row that only fits after a later one's reprint isn't left waiting" {
+  with_server(() => {
+    (director, awa, modibo) = (signed_in("director"), sign_up("awa"), sign_up("modibo"))
+    awkward = director.spoil_awkward_row(awa, "rag")
+
+    // This row's reprint will use up the stub, but for now the reserve is 0.
+    _ = director.grant(awa, 10)
+    later = awa.order([(80, 10)], "rag").text_at("rows.0.id")
+    _ = director.correct_roll(awkward.stub, 20)
+    _ = director.grant(modibo, 270)
+    _ = director.spoil(later, "shop")
+    expect director.waiting() == [awkward.id, later]
+
+    made = column(director.grant(modibo, -270), "reprints", "reprint_of")
+    expect made.first() == later and made.last() == awkward.id
+    expect director.waiting().is_empty()
+  })
+}
+
+// A release from before first call could leave such a row in its data too.
+test "a row that could be made waits for a request that brings paper, of whatever type" {
+  with_server(() => {
+    (director, awa) = (signed_in("director"), sign_up("awa"))
+    gloss = director.add_roll("gloss", 610, 1_000).text_at("id")
+    repeater = director.with_key("one roll")
+    added = repeater.add_roll("gloss", 610, 1)
+    row = director.spoil_awkward_row(awa, "rag")
+
+    for reply in [
+      director.correct_roll(row.stub, 0),
+      director.correct_roll(gloss, 1_000),
+      director.grant(awa, 100),
+    ] {
+      expect reply.json_at("reprints") == "[]"
+    }
+
+    expect repeater.add_roll("gloss", 610, 1).body == added.body
+    expect director.grant(awa, -101).text_at("error") == "already_spent"
+    expect director.correct_roll("nothing", 1).status() == 404
+    expect awa.add_roll("rag", 610, 1_000).status() == 403
+    expect director.waiting() == [row.id]
+
+    brought = match each(0..3) {
+      0 => director.add_roll("gloss", 610, 0)
+      1 => director.correct_roll(gloss, 1_001)
+      else => director.grant(awa, -1)
+    }
+
+    expect brought.text_at("reprints.0.reprint_of") == row.id and director.waiting().is_empty()
+  })
+}
+
+test "an order, a grant and the printer can't come between new paper and its reprints" {
+  with_server(() => {
+    shop = open_shop()
+    statuses = simulate(only: [], () => tasks.map_index(4, at => match at {
+      0 => shop.director.add_roll("rag", 610, 1_000).status()
+      1 => shop.modibo.order([(600, 700)], "rag").status()
+      2 => shop.director.grant(shop.modibo, 101).status()
+      else => shop.director.ask_for(shop.b).status()
+    }))
+
+    expect statuses == [201, 409, 409, 409]
+    shop.expect_left([], reserve_mm: 100)
+  })
+}
+
+test "whatever fails, paper and its reprints are saved together, and a retry makes them once" {
+  with_server(() => {
+    shop = open_shop()
+    director = shop.director.with_key("more rag")
+    first = simulate(() => director.add_roll("rag", 610, 1_000))
+    power_loss()
+    start([])
+
+    if shop.director.client.get("/rolls").int_at("items.size") == 3 {
+      shop.expect_left([], reserve_mm: 100)
+    } else {
+      expect first.end is not :status(201)
+      shop.expect_left([shop.a, shop.b], reserve_mm: 0)
+    }
+
+    expect column(director.add_roll("rag", 610, 1_000), "reprints", "reprint_of")
+      == [shop.a, shop.b]
+    shop.expect_left([], reserve_mm: 100)
   })
 }
