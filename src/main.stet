@@ -36,6 +36,7 @@ pub fn main() {
   port = settings.port("PORT") else 8080
   http_config = http.Config {
     max_body: 65_536,
+    max_kept_response: 16 << 20,  // so that a retry is shown a thousand rows' reprints again
     logged_params: ["id"],
     staff_role: Role.curator.rank,
   }

@@ -1,51 +1,14 @@
 // Runs the built server, for what a simulation can't show: real sockets and files, and the largest
-// order on the most rolls. PROGRAM is the server's path, and URL is where it will listen.
+// order on the most rolls.
 import exec
 import json { Json }
 import random
-import settings
-import web
+import ./serving { Order, Outcome, Print, Roll, Saved, enter, start }
 
-const password = "a long password"
 const max_rolls = 1_000
 const max_prints = 200
 
-data Login is Json { name: Text, password: Text }
-data Session is Json { id: Text, token: Text }
-data Roll is Json { paper: Text, width_mm: Int, length_mm: Int }
-data Saved is Json { id: Text }
-data Print is Json { title: Text, paper: Text, width_mm: Int, height_mm: Int, border_mm: Int }
-data Row is Json { id: Text, length_mm: Int, prints: List<Print> }
-data Order is Json { id: Text, charge_mm: Int, rows: List<Row> }
-data Outcome is Json { reprints: List<Row> }
 data Allowance is Json { charged_mm: Int }
-
-// Starts the server, and waits until it says that it's ready.
-fn start() -> exec.Child {
-  program = settings.program("PROGRAM") else panic("PROGRAM isn't set")
-  options = exec.Start {
-    output: :pipe,
-    env: [
-      exec.Variable { name: "DIRECTOR_NAME", value: "director" },
-      exec.Variable { name: "DIRECTOR_PASSWORD", value: password },
-    ],
-    overrides: exec.any_environment(),
-  }
-
-  :started(server) = exec.start(program, options) else panic("the server didn't start")
-  if Exec.stream(server, :output)?.next() is none { panic("the server didn't start") }
-  server
-}
-
-data Person { id: Text, api: web.Client }
-
-fn enter(path: Url, name: Str) -> Person {
-  url = settings.url("URL") else panic("URL isn't set")
-  var api = web.Client { site: web.site(url) }
-  session = api.post_json<Session>(path, json.encode(Login { name, password }))
-  api.auth = web.bearer_from_secret(copy session.token, url)
-  Person { id: session.id, api }
-}
 
 // Each paper is hard on the planner in its own way.
 fn stock() -> List<Roll> {
