@@ -206,6 +206,8 @@ fn save(edit state: State, edit tx: Tx, layout: Layout) -> Text {
       == (old state).copies_cut(result, print) + planning.times_placed(print, layout.rows)
   }
 
+  claim state.has_no_more_paper(old state)
+
   (id, exhibitor) = (tx.new_id(), tx.user_id)
   state.orders.insert(id, Order { exhibitor, at: tx.now, charge_mm: 0, left_out: layout.left_out })
   for done, planned in layout.rows {
@@ -213,6 +215,7 @@ fn save(edit state: State, edit tx: Tx, layout: Layout) -> Text {
       and order.charge_mm == layout.rows[..done].sum(row => row.strip.length_mm)
       and order.left_out == layout.left_out
     invariant state.rows.sum_change(old state.rows, row => row.reprinted_mm()) == 0
+    invariant state.has_no_more_paper(old state)
     invariant every print: Print {
       state.copies_cut(id, print)
         == (old state).copies_cut(id, print) + planning.times_placed(print, layout.rows[..done])

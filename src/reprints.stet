@@ -9,7 +9,7 @@ import ./layouts { RowView }
 import ./paging { Page, Wanted }
 import ./planning { times_placed }
 import ./strips { Print }
-import ./state { Cause, Note, Spoil, State, Status, database }
+import ./state { Cause, Note, Row, Spoil, State, Status, database }
 
 // For the routes that call `make_waiting`. Until one of them succeeds, the rows go on waiting and
 // no paper can be brought, so they get all the time that a route can have.
@@ -48,18 +48,15 @@ fn spoil(printer: Printer, request: Request, id: Str, report: Report) -> Respons
     }
 
     state.rows.put(id, row)
-    reprints = if report.cause is :shop { reprint(edit state, edit tx, id) } else { List<Text>() }
-    outcome(state, id, reprints)
+    reprints = if report.cause is :shop { reprint(edit state, edit tx, id) } else { none }
+    outcome(state, id, reprints else [])
   })
 }
 
 fn retry(printer: Printer, request: Request, id: Str) -> Response {
   database.write(request, printer.caller, (state, tx) => {
     reprints = reprint(edit state, edit tx, id)
-    if reprints.is_empty() {
-      fail error.conflict("the reserve or the rolls can't cover it yet", code: "no_paper")
-    }
-
+      else fail error.conflict("the reserve or the rolls can't cover it yet", code: "no_paper")
     outcome(state, id, reprints)
   })
 }
@@ -70,36 +67,80 @@ pub fn make_waiting(edit state: State, edit tx: Tx) -> List<RowView> {
   claim identical(state.allowances, old state.allowances)
   claim identical(state.orders, old state.orders)
   claim if succeeds { state.has_no_reprint_due() }
+  claim if succeeds { only_adds_reprints(old state, state) }
+  claim if succeeds and (old state).is_cut_cleanly() { state.is_cut_cleanly() }
 
   // A long row isn't searched in full, so the planner may find room for it on what a later reprint
   // leaves, where it found none before. So this goes on until a whole pass makes nothing.
   var made = List<Text>()
   loop {
-    made_before = made.size
-    for id in state.rows.all_with_key(it => it.status, Status.awaiting_reprint.name).keys() {
-      made.append(reprint(edit state, edit tx, id))
+    invariant only_adds_reprints(old state, state)
+    invariant if (old state).is_cut_cleanly() { state.is_cut_cleanly() }
+
+    var has_made = false
+    waiting = state.rows.all_with_key(it => it.status, Status.awaiting_reprint.name).keys()
+    spec at_start = state
+    for done, id in waiting {
+      invariant only_adds_reprints(old state, state)
+      invariant if (old state).is_cut_cleanly() { state.is_cut_cleanly() }
+      invariant if not has_made {
+        identical(state, at_start) and every at in 0..done {
+          state.rows.row(waiting[at]) is some(row) and state.plan_reprint(row) is none
+        }
+      }
+
+      made.append(reprint(edit state, edit tx, id) else continue)
+      has_made = true
     }
 
-    if made.size == made_before { return made.map(id => view(state, id)) }
+    if not has_made { return made.map(id => view(state, id)) }
+  }
+}
+
+// Whether waiting rows have been marked as reprinted, new rows replace just those, and every other
+// row is as it was.
+spec fn only_adds_reprints(before: State, after: State) -> Bool {
+  every id: Text {
+    match (before.rows.row(id), after.rows.row(id)) {
+      (some(was), some(now)) =>
+        now == was or (was.status is :awaiting_reprint and now == Row { ..was, status: :reprinted })
+      (none, some(now)) => now.status is :good
+        and now.spoil is none
+        and now.reprint_of is some(spoiled)
+        and before.rows.row(spoiled)?.status == :awaiting_reprint
+        and after.rows.row(spoiled)?.status == :reprinted
+      (was, none) => was is none
+    }
   }
 }
 
 // Cuts all of a spoiled row's prints again, and returns the new rows' ids. If there isn't paper for
-// all of them, it changes nothing and returns no ids.
-fn reprint(edit state: State, edit tx: Tx, id: Str) -> List<Text> {
+// all of them, it changes nothing and returns none.
+fn reprint(edit state: State, edit tx: Tx, id: Str) -> List<Text>? {
   claim identical(state.allowances, old state.allowances)
   claim identical(state.orders, old state.orders)
   claim if succeeds and (old state).are_reprints_exact() { state.are_reprints_exact() }
+  claim if succeeds and (old state).is_cut_cleanly() { state.is_cut_cleanly() }
+  claim if succeeds { only_adds_reprints(old state, state) }
+  claim state.has_no_more_paper(old state)
+  claim if succeeds and result is none {
+    identical(state, old state)
+      and state.rows.row(id) is some(row)
+      and state.plan_reprint(row) is none
+  }
 
   var row = error.found(state.rows.get(id)), reprints = List<Text>()
   if row.status is not :awaiting_reprint {
     fail error.conflict("that row isn't awaiting a reprint", code: "not_awaiting_reprint")
   }
 
-  layout = state.plan_reprint(row) else return []
+  layout = state.plan_reprint(row) else return none
   row.status = :reprinted
   state.rows.put(id, row)
   for done, planned in layout {
+    invariant only_adds_reprints(old state, state)
+    invariant state.rows.row(id)?.status == :reprinted
+    invariant state.has_no_more_paper(old state)
     invariant if (old state).are_reprints_exact() {
       every spoiled: Text {
         every print: Print {

@@ -122,12 +122,16 @@ pub fn State.plan_reprint(self, row: Row) -> List<PlannedRow>? {
 }
 
 // Whether no row is waiting for a reprint that the printer could get by asking.
-pub fn State.has_no_reprint_due(self) -> Bool {
-  @rows.all().values().all(row => row.status is not :awaiting_reprint or @plan_reprint(row) is none)
+pub spec fn State.has_no_reprint_due(self) -> Bool {
+  every id: Text {
+    if @rows.row(id) is some(row) and row.status is :awaiting_reprint {
+      if @plan_reprint(row) returns layout { layout is none }
+    }
+  }
 }
 
 // Every row lies on a roll of its prints' paper, and no two rows share any of a roll.
-spec fn State.is_cut_cleanly(self) -> Bool {
+pub spec fn State.is_cut_cleanly(self) -> Bool {
   on_rolls = every id: Text {
     if @rows.row(id) is some(row) {
       @rolls.row(row.roll) is some(roll)
@@ -213,17 +217,20 @@ inline fn are_grants_listed(before: State, after: State) -> Bool {
   each_is_paid and each_is_listed
 }
 
-// Whether a change adds a roll, lengthens one or takes back some of a grant.
-inline fn brings_paper(before: State, after: State) -> Bool {
-  no_roll_grows = after.rolls.all_changes(before.rolls, (_, was, now) => {
-    was is some(earlier) and (now?.length_mm else 0) <= earlier.length_mm
-  })
+// Whether no roll has been added or lengthened, and none of a grant has been taken back.
+pub spec fn State.has_no_more_paper(self, before: State) -> Bool {
+  no_roll_grows = every id: Text {
+    if @rolls.row(id) is some(now) {
+      before.rolls.row(id) is some(was) and now.length_mm <= was.length_mm
+    }
+  }
 
-  no_grant_shrinks = after.allowances.all_changes(before.allowances, (exhibitor, _, _) => {
-    after.granted_mm(exhibitor) >= before.granted_mm(exhibitor)
-  })
+  no_grant_shrinks = every exhibitor: Text {
+    (@allowances.row(exhibitor)?.granted_mm else 0)
+      >= (before.allowances.row(exhibitor)?.granted_mm else 0)
+  }
 
-  not (no_roll_grows and no_grant_shrinks)
+  no_roll_grows and no_grant_shrinks
 }
 
 // Whether the rows that replace this one in its order have its prints, and no others.
@@ -367,7 +374,7 @@ pub State is saved_state.Stored {
       proved require if before.are_reprints_exact() { after.are_reprints_exact() }
 
       // Waiting reprints have first call. Testing this would plan each of them a second time.
-      proved require if brings_paper(before, after) { after.has_no_reprint_due() }
+      proved require after.has_no_more_paper(before) or after.has_no_reprint_due()
     }
 
     // Who may make the change. Routes refuse first, so these catch one that forgets to.

@@ -275,28 +275,11 @@ test "the reserve pays for nothing but grants and reprints" {
   expect broken == "the reserve pays for grants and reprints"
 }
 
-test "adding a roll, lengthening one and a negative grant bring paper, and nothing else does" {
-  before = festival()
-  var added = festival(), corrected = festival(), granted = festival(), ordered = festival()
-  added.rolls.put("new", Roll { paper: "gloss", width_mm: 610, length_mm: each(0, 1) })
-  expect brings_paper(before, added)
-
-  more_mm = each(-1, 0, 1)
-  _ = corrected.rolls.update("roll", roll => { roll.length_mm += more_mm })
-  grant(edit granted, -more_mm)
-  expect brings_paper(before, corrected) == (more_mm > 0)
-  expect brings_paper(before, granted) == (more_mm > 0)
-
-  order(edit ordered)
-  expect not brings_paper(before, ordered)
-}
-
-test "a reprint is due if its row is waiting, and the reserve and a roll cover it" {
-  expect ordered_and_marked(:spoiled_by_photographer, :photographer).has_no_reprint_due()
-
+test "a reprint can be made just if the reserve and a roll both cover it" {
   (reserve_mm, left_mm) = (each(99, 100), each(99, 100))
   var state = ordered_and_marked(:awaiting_reprint, :shop)
   state.reserve_mm = reserve_mm
   _ = state.rolls.update("roll", roll => { roll.length_mm = roll.used_mm + left_mm })
-  expect state.has_no_reprint_due() == (reserve_mm < 100 or left_mm < 100)
+  row = state.rows.get("row") else panic("it was ordered")
+  expect (state.plan_reprint(row) is none) == (reserve_mm < 100 or left_mm < 100)
 }
