@@ -71,7 +71,7 @@ it, so an order or a grant may take the paper that's left. The replies of those 
 new rows in `reprints`, in the order made, and show a roll as it is after them.
 
 Lists other than the rolls come in pages: pass `limit`, and the last page's `next` as `from`. Send an
-`idempotency-key` header with an order or a grant, and a retry within a day isn't done twice.
+`idempotency-key` header with an order, a roll or a grant, and a retry within a day isn't done twice.
 
 The limits are 1,000 rolls, 200 prints in an order, 1,000 orders for each exhibitor, 100 m for a
 side, 10 m for a border, and 10 km for a roll or a grant. A title may have 200 bytes, and a note
@@ -87,6 +87,10 @@ finished. Other lists get a good layout that may not be the shortest, and so may
 that a better one would hold. The largest order takes about 20 ms, and has taken up to 0.7 s on a
 thousand nearly finished rolls.
 
+Bringing paper while 1,000 rows of ten prints wait takes about half a second. It has taken 11 s when
+each had to be laid out again on a thousand nearly finished rolls, and none quite fitted. Other
+requests may wait for it, and after 60 s it's refused and saves nothing.
+
 ## What's proved, and what isn't
 ### Proved of the saved data, whichever route changes it
 - No two prints overlap, in a row or between rows. Each lies within a roll of its own paper type.
@@ -100,7 +104,11 @@ thousand nearly finished rolls.
   that's blamed on the photographer isn't reprinted unless the shop takes the blame.
 - A row that's marked `reprinted` has had each of its prints cut again, once, and no others. Nothing
   is cut to replace any other row.
-- A reprint's length comes out of the reserve, and leaves every allowance as it was.
+- A reprint's length comes out of the reserve. A change that makes one charges nobody, and only moves
+  an allowance by a negative grant that's listed with it.
+- After a change that adds a roll, lengthens one or takes back some of a grant, no row is left waiting
+  that the printer could get by asking. Both use the same planner, and that it finds the room is only
+  tested.
 - Grants and reprints never take the reserve below zero, and what's left on the rolls always equals
   the reserve plus what's left of the allowances.
 
@@ -138,6 +146,8 @@ order took, since every member can see what's left of each roll.
 - That a lower print never pushes out a higher one, and that a row goes on the narrowest roll.
 - That a reply shows no row twice, and so that the lengths in it add up to its charge.
 - That a valid request is accepted, and that a reprint is made when there's paper for it.
+- That waiting rows are tried in order, that the reply lists their reprints, that a grant is saved at
+  the length that was sent, and that a request which brings no paper makes no waiting reprint.
 - That a paper's name is accepted as `GET /rolls` shows it, and means the same paper.
 - Signing in, reading and writing JSON, paging, and the replies other than an order. This includes
   that the cause that's saved for a spoiled row is the one that the printer sent.
