@@ -7,15 +7,22 @@
 3. I'm charged exactly the length of the layout that I get, once, and never more than I have left.
 4. A reprint that the print shop caused comes out of the reserve, and never out of my allowance. It has
    just the spoiled row's prints, and is made once. No other row is reprinted. It costs no
-   photographer a millimeter, also when a negative grant sets it off.
-5. A print that I ranked lower never pushes out one that I ranked higher. One that's left out
-   couldn't join a row or start one, even if those below it were taken out of the layout.
+   photographer a millimeter, also when a negative grant or cancelling sets it off. It's never
+   withdrawn, and cancelling doesn't stop it from being owed.
+5. A print that I ranked lower never pushes out one that I ranked higher. One that's left out when I
+   order couldn't join a row or start one, even if those below it were taken out of the layout.
 6. No paper appears or vanishes: what's on the rolls is the reserve plus what's left of everyone's
    allowances.
-7. Only I spend my allowance, only a curator changes it, and no other photographer sees my orders.
+7. Only I spend my allowance, and only a curator changes what I'm granted. Only I or a curator can
+   cancel my orders, and no other photographer sees them.
 8. The grants that are listed for me add up to what I've been granted.
 9. I can order any paper by the name that the list of rolls gives it.
 10. Once paper has been brought, no reprint is left waiting that the printer could get by asking.
+11. A printed row never moves, is never withdrawn and is never refunded, even when printing and
+    cancelling come at the same moment.
+12. Cancelling gives me back exactly the length of the rows that were withdrawn, once, and puts just
+    that paper back on the rolls. What I'm still charged is the length of the layout that I still have.
+13. Someone else's cancelling never costs me a print, a millimeter or my place in the queue.
 
 ## Other rules
 ### People
@@ -41,12 +48,23 @@
 ### Orders
 - A print that doesn't fit is left out, and the ones below it are still tried. A photographer who
   would rather save the length can preview first.
-- An order is final, and takes its paper at once. If no print is accepted, no order is saved.
+- An order takes its paper at once, and each row is final once it's printed. If no print is accepted,
+  no order is saved.
 - No room is added for the blade or the printer. Prints touch, and a roll's width and length are what
   can be printed on.
 - A row goes on the narrowest roll that holds it, and of those on the one that's nearest its end.
 - A long list of mixed sizes may cost a little more than the least, or lose a print that would just
   fit, as README.md says.
+
+### Printing and cancelling
+- A roll is printed from its start. Printing a row, or recording that it's spoiled, marks it and every
+  earlier row on its roll as printed, for good. Rows that were saved before there was a queue count as
+  printed.
+- Cancelling withdraws all of an order's unprinted rows except reprints, so it can only be done once.
+  Their prints are left out as `cancelled`, and those that were left out before aren't tried again.
+- A refund goes to the order's owner, whoever cancels. It doesn't touch the reserve, and is made even
+  if that's below zero.
+- Later rows close up on the roll that they're on, and keep their ids and their order.
 
 ### Spoiled rows
 - If the photographer spoiled a row, as with a bad file, the charge stands, and nothing is reprinted
@@ -55,6 +73,7 @@
 - A reprint is a copy of the spoiled row if a roll holds that, and is otherwise laid out again. It has
   all of the row's prints or none.
 - If the reserve or the rolls can't cover a reprint, the row is still recorded as spoiled, and waits.
-- Waiting reprints have first call on paper that's brought by adding a roll, lengthening one or a
-  negative grant. That request makes them, in the order that they're listed, and is saved with them or
-  not at all. A row that still can't be made holds up no other, and nothing is set aside for it.
+- Waiting reprints have first call on paper that's brought by adding a roll, lengthening one, a
+  negative grant or cancelling. That request makes them, in the order that they're listed, and is
+  saved with them or not at all. They go at the end of the queue. A row that still can't be made holds
+  up no other, and nothing is set aside for it.
