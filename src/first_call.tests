@@ -1,7 +1,7 @@
 // Waiting reprints have first call on new paper.
 import tasks
-import server/scenarios { Reply, kill, power_loss, start }
-import ./scenes { Person, exhibitor, sign_up, signed_in, with_server }
+import server/scenarios { kill, power_loss, start }
+import ./scenes { Person, column, exhibitor, sign_up, signed_in, with_server }
 
 with scenarios
 
@@ -26,17 +26,6 @@ fn open_shop() -> Shop {
   b = awa.order([(600, 400)], "rag").text_at("rows.0.id")
   for row in [b, a] { _ = director.spoil(row, "shop") }
   Shop { director, awa, modibo, rag, matte, a, b }
-}
-
-// One field of each item in a reply's list.
-fn column(reply: Reply, list: Str, field: Str) -> List<Text> {
-  List.filled_by(reply.int_at("{list}.size"), at => reply.text_at("{list}.{at}.{field}"))
-}
-
-fn Person.waiting(self) -> List<Text> { column(@client.get("/awaiting-reprint"), "items", "id") }
-
-fn Person.with_key(self, key: Str) -> Person {
-  Person { id: @id, client: @client.with_header("idempotency-key", key) }
 }
 
 // Whatever has been reprinted, it has cost Awa nothing.

@@ -65,6 +65,7 @@ pub data RowView is Json {
   start_mm: Int,
   length_mm: Int,
   prints: List<PrintView>,
+  is_printed: Bool,
   status: Status,
   spoil: SpoilView?,
   reprint_of: Text?,
@@ -72,7 +73,8 @@ pub data RowView is Json {
 
 pub fn row_view(id: Str, row: Row) -> RowView {
   claim (result.id, result.order, result.reprint_of) == (id, row.order, row.reprint_of)
-  claim (result.roll, result.start_mm) == (row.roll, row.start_mm)
+  claim (result.roll, result.start_mm, result.is_printed)
+    == (row.roll, row.start_mm, row.is_printed)
   claim result.length_mm == row.strip.length_mm
   claim result.prints == row.strip.placements.map(print_view)
 
@@ -83,6 +85,7 @@ pub fn row_view(id: Str, row: Row) -> RowView {
     start_mm: row.start_mm,
     length_mm: row.strip.length_mm,
     prints: row.strip.placements.map(print_view),
+    is_printed: row.is_printed,
     status: row.status,
     spoil: row.spoil.map(it => SpoilView { note: it.note, recorded_by: it.recorded_by, at: it.at }),
     reprint_of: row.reprint_of,

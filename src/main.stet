@@ -13,6 +13,7 @@ import ./access { Role }
 import ./accounts
 import ./allowances
 import ./orders
+import ./queue
 import ./reprints
 import ./rolls
 import ./state { database }
@@ -22,6 +23,7 @@ fn add_routes(edit router: http.Router<Text>) {
   rolls.add_routes(edit router)
   allowances.add_routes(edit router)
   orders.add_routes(edit router)
+  queue.add_routes(edit router)
   reprints.add_routes(edit router)
   router.health("/healthz", () => true)
 }

@@ -25,6 +25,8 @@ fn set_up_photographer(name: Str) -> Customer {
   _ = photographer.client.post("/previews", wanted)
   rows = [0, 1].map(_ => photographer.client.post("/orders", wanted).text_at("rows.0.id"))
 
+  _ = director.print(rows[0])
+
   // The roll is used up, so both reprints wait until there's paper.
   for row in rows {
     _ = director.client.post("/rows/{row}/spoil", `{"cause":"shop","note":"a"}`)

@@ -5,11 +5,13 @@ import unicode
 pub type Side = Int where 1 <= it <= 100_000
 pub type RollLength = Int where 0 <= it <= 10_000_000
 
-// Rows are cut from the start of a roll, so the next one begins at `used_mm`.
-pub data Roll { paper: Text, width_mm: Side, length_mm: Int, used_mm: Int = 0 }
-  where 0 <= used_mm <= length_mm
+// Rows are cut from the start of a roll, so the next one begins at `used_mm`. The last `queued_mm`
+// of that isn't printed yet. It's 0 for a roll that was saved before there was a queue.
+pub data Roll { paper: Text, width_mm: Side, length_mm: Int, used_mm: Int = 0, queued_mm: Int = 0 }
+  where 0 <= queued_mm <= used_mm <= length_mm
 
 pub fn Roll.left_mm(self) -> Int { @length_mm - @used_mm }
+pub fn Roll.printed_mm(self) -> Int { @used_mm - @queued_mm }
 
 // A paper type as someone typed it. The limit is on the spelling that's stored, which may be the
 // longer, so that if one spelling of a paper is accepted then all of them are.

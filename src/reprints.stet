@@ -8,6 +8,7 @@ import ./access { Printer }
 import ./layouts { RowView }
 import ./paging { Page, Wanted }
 import ./planning { times_placed }
+import ./queue
 import ./strips { Print }
 import ./state { Cause, Note, Row, Spoil, State, Status, database }
 
@@ -37,7 +38,8 @@ data Outcome is Json { row: RowView, reprints: List<RowView> }
 // The row is recorded as spoiled even if there's no paper to reprint it.
 fn spoil(printer: Printer, request: Request, id: Str, report: Report) -> Response {
   database.write(request, printer.caller, (state, tx) => {
-    var row = error.found(state.rows.get(id))
+    _ = queue.print_through(edit state, id)
+    var row = state.row(id)
     row.status = status_after(row.status, report.cause)
       else fail error.conflict("that row is already recorded as spoiled", code: "already_spoiled")
     row.spoil = Spoil {
@@ -104,8 +106,7 @@ spec fn only_adds_reprints(before: State, after: State) -> Bool {
     match (before.rows.row(id), after.rows.row(id)) {
       (some(was), some(now)) =>
         now == was or (was.status is :awaiting_reprint and now == Row { ..was, status: :reprinted })
-      (none, some(now)) => now.status is :good
-        and now.spoil is none
+      (none, some(now)) => not now.is_printed
         and now.reprint_of is some(spoiled)
         and before.rows.row(spoiled)?.status == :awaiting_reprint
         and after.rows.row(spoiled)?.status == :reprinted
@@ -174,9 +175,7 @@ fn outcome(state: State, id: Str, reprints: [Text]) -> Response {
   http.json_of(200, Outcome { row: view(state, id), reprints: views })
 }
 
-fn view(state: State, id: Str) -> RowView {
-  layouts.row_view(id, state.rows.get(id) else panic("a row is never removed"))
-}
+fn view(state: State, id: Str) -> RowView { layouts.row_view(id, state.row(id)) }
 
 fn list_waiting(_: Printer, request: Request, wanted: Wanted) -> Page<RowView> {
   database.read(request, state => {

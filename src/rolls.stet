@@ -28,12 +28,21 @@ data RollView is Json {
   width_mm: Int,
   length_mm: Int,
   used_mm: Int,
+  printed_mm: Int,
   left_mm: Int,
 }
 
 fn view(id: Str, roll: Roll) -> RollView {
-  Roll { paper, width_mm, length_mm, used_mm } = roll
-  RollView { id, paper, width_mm, length_mm, used_mm, left_mm: roll.left_mm() }
+  Roll { paper, width_mm, length_mm, used_mm, .. } = roll
+  RollView {
+    id,
+    paper,
+    width_mm,
+    length_mm,
+    used_mm,
+    printed_mm: roll.printed_mm(),
+    left_mm: roll.left_mm(),
+  }
 }
 
 data RollList is Json { items: List<RollView> }

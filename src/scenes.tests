@@ -18,6 +18,15 @@ fn enter(path: Str, name: Str) -> Person {
 pub fn sign_up(name: Str) -> Person { enter("/join", name) }
 pub fn signed_in(name: Str) -> Person { enter("/login", name) }
 
+pub fn Person.with_key(self, key: Str) -> Person {
+  Person { id: @id, client: @client.with_header("idempotency-key", key) }
+}
+
+// One field of each item in a reply's list.
+pub fn column(reply: Reply, list: Str, field: Str) -> List<Text> {
+  List.filled_by(reply.int_at("{list}.size"), at => reply.text_at("{list}.{at}.{field}"))
+}
+
 pub fn Person.add_roll(self, paper: Str, width_mm: Int, length_mm: Int) -> Reply {
   roll = json.object().put("paper", paper).put("width_mm", width_mm).put("length_mm", length_mm)
   @client.post("/rolls", roll.finish())
@@ -74,6 +83,12 @@ pub fn Person.spoil(self, row: Str, cause: Str) -> Reply {
 
 pub fn Person.ask_for(self, row: Str) -> Reply { @client.post("/rows/{row}/reprint", "") }
 
+pub fn Person.print(self, row: Str) -> Reply { @client.post("/rows/{row}/print", "") }
+
+pub fn Person.waiting(self) -> List<Text> {
+  column(@client.get("/awaiting-reprint"), "items", "id")
+}
+
 // A waiting row of too many prints to search in full. The planner only finds room for it once
 // `stub`, a roll of 100 x 10, is gone. So shortening that roll leaves a reprint that can be made.
 pub data AwkwardRow { id: Text, stub: Text }
@@ -89,4 +104,42 @@ pub fn Person.spoil_awkward_row(self, owner: Person, paper: Str) -> AwkwardRow {
   stub = @add_roll(paper, 100, 10).text_at("id")
   expect @add_roll(paper, 50, 260).json_at("reprints") == "[]"
   AwkwardRow { id, stub }
+}
+
+// A rag roll of 3,000 mm has Awa's rows `a` of 500 mm and `b` of 400, and then Modibo's `c` of 550.
+// She was granted 1,500 and he 1,000, so the reserve is 500. `awas` and `modibos` are their orders.
+pub data Queued {
+  director: Person,
+  printer: Person,
+  awa: Person,
+  modibo: Person,
+  rag: Text,
+  awas: Text,
+  modibos: Text,
+  a: Text,
+  b: Text,
+  c: Text,
+}
+
+pub fn open_queue() -> Queued {
+  (director, printer) = (signed_in("director"), hire("moussa", "printer"))
+  rag = director.add_roll("rag", 610, 3_000).text_at("id")
+  (awa, modibo) = (exhibitor("awa", 1_500), exhibitor("modibo", 1_000))
+  (first, second) = (awa.order([(600, 500), (600, 400)], "rag"), modibo.order([(600, 550)], "rag"))
+  (awas, modibos) = (first.text_at("id"), second.text_at("id"))
+  (a, b, c) = (first.text_at("rows.0.id"), first.text_at("rows.1.id"), second.text_at("rows.0.id"))
+  Queued { director, printer, awa, modibo, rag, awas, modibos, a, b, c }
+}
+
+pub fn Queued.cutting_list(self) -> Reply { @printer.client.get("/rolls/{@rag}/rows") }
+
+// `rows` has the id and the `start_mm` of each row that should be in the rag's queue.
+pub fn Queued.expect_queue(self, rows: [(Text, Int)], printed_mm: Int, used_mm: Int) {
+  queue = @printer.client.get("/rolls/{@rag}/queue")
+  expect column(queue, "items", "id") == rows.map(((id, _)) => id)
+  expect column(queue, "items", "start_mm") == rows.map(((_, start_mm)) => "{start_mm}")
+
+  rolls = @awa.client.get("/rolls")
+  expect rolls.int_at("items.0.printed_mm") == printed_mm
+  expect rolls.int_at("items.0.used_mm") == used_mm
 }

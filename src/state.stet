@@ -41,12 +41,17 @@ pub data Row {
   reprint_of: Text? = none,
   status: Status = :good,
   spoil: Spoil? = none,
-}
+  is_printed: Bool = true,  // as a row that was saved before there was a queue may have been
+} where is_printed or (status is :good and spoil is none)
 
 fn Row.end_mm(self) -> Int { @start_mm + @strip.length_mm }
 
 fn Row.charged_mm(self) -> Int {
   if @reprint_of is none { @strip.length_mm } else { 0 }
+}
+
+fn Row.queued_mm(self) -> Int {
+  if @is_printed { 0 } else { @strip.length_mm }
 }
 
 pub fn Row.reprinted_mm(self) -> Int {
@@ -66,15 +71,27 @@ fn Row.follows_reports(self, was: Status, earlier_cause: Cause?) -> Bool {
   }
 }
 
+// Whether the two have the same prints in the same layout, for the same order and on the same roll.
+fn Row.is_same_cut(self, other: Row) -> Bool {
+  (@order, @roll, @reprint_of) == (other.order, other.roll, other.reprint_of)
+    and @strip == other.strip
+}
+
 // Whether the row is on its prints' paper, and within the part of the roll that's counted as used.
 fn Row.lies_on(self, roll: Roll) -> Bool { @strip.suits(roll) and @end_mm() <= roll.used_mm }
 
-pub data RowIndexes { order: store.Index<Text>, roll: store.Index<Text>, status: store.Index<Text> }
+pub data RowIndexes {
+  order: store.Index<Text>,
+  roll: store.Index<Text>,
+  queue: store.Index<Text>,  // by roll, for the rows that aren't printed
+  status: store.Index<Text>,
+}
 
 pub RowIndexes is store.Indexes<Text, Row> {
   fn add_keys(edit self, _id: Text, row: Row) {
     @order.add(row.order)
     @roll.add(row.roll)
+    if not row.is_printed { @queue.add(row.roll) }
     @status.add(row.status.name)
   }
 }
@@ -95,6 +112,9 @@ pub State is store.Tables
 
 pub const database = saved_state.Database<State>.new()
 
+// For an id that this change has already come across.
+pub fn State.row(self, id: Str) -> Row { @rows.get(id) else panic("the row hasn't been withdrawn") }
+
 // Takes the next stretch of a roll for a row. The caller pays for it. If the planner has proposed
 // a row that doesn't fit, this panics, and so nothing is saved.
 pub fn State.cut(edit self, id: Str, planned: PlannedRow, order: Str, reprint_of: Text? = none) {
@@ -109,11 +129,33 @@ pub fn State.cut(edit self, id: Str, planned: PlannedRow, order: Str, reprint_of
   }
 
   var roll = @rolls.get(planned.roll) else panic("a roll is never removed")
-  row = Row { order, roll: planned.roll, start_mm: roll.used_mm, strip: planned.strip, reprint_of }
+  row = Row {
+    order,
+    roll: planned.roll,
+    start_mm: roll.used_mm,
+    strip: planned.strip,
+    reprint_of,
+    is_printed: false,
+  }
+
   roll.used_mm = row.end_mm()
+  roll.queued_mm += row.strip.length_mm
   if not row.lies_on(roll) { panic("a planned row fits its roll") }
   @rolls.put(planned.roll, roll)
   @rows.insert(id, row)
+}
+
+// Takes the row at the head of a roll's queue off it.
+pub fn State.mark_printed(edit self, id: Str) {
+  var row = @row(id), roll = @rolls.get(row.roll) else panic("a roll is never removed")
+  if row.is_printed or row.start_mm != roll.printed_mm() {
+    panic("a roll is printed from its start")
+  }
+
+  row.is_printed = true
+  roll.queued_mm -= row.strip.length_mm
+  @rolls.put(row.roll, roll)
+  @rows.put(id, row)
 }
 
 // What would be cut if the printer asked for this row's reprint now.
@@ -354,10 +396,34 @@ pub State is saved_state.Stored {
     rolls_stay = tx.keeps_rule("a roll keeps its paper and its width", is_same_roll)
     proved require rolls_stay
 
+    is_queue_exact = rows.totals_match(
+      before.rows,
+      key: row => row.roll,
+      amount: row => row.queued_mm(),
+      totals: rolls,
+      totals_before: before.rolls,
+      total: roll => roll.queued_mm,
+    )
+    queue_adds_up = tx.keeps_rule("a roll's queue is as long as its unprinted rows", is_queue_exact)
+    proved require queue_adds_up
+
+    is_final = rows.all_changes(before.rows, (_, was, now) => {
+      earlier = was else return now?.is_printed != true
+      not earlier.is_printed
+        or (now is some(row)
+          and row.is_printed
+          and row.is_same_cut(earlier)
+          and row.start_mm == earlier.start_mm)
+    })
+
+    printing_is_final =
+      tx.keeps_rule("a row begins unprinted, and is final once it's printed", is_final)
+    proved require printing_is_final
+
     is_on_new_paper = rows.all_changes(before.rows, (_, was, now) => {
       row = now else return false
       if was is some(earlier) {
-        return row == Row { ..earlier, status: row.status, spoil: row.spoil }
+        return row.is_same_cut(earlier) and row.start_mm == earlier.start_mm
       }
 
       // A reprint may be on a roll that this change adds.
@@ -379,8 +445,8 @@ pub State is saved_state.Stored {
 
     // Who may make the change. Routes refuse first, so these catch one that forgets to.
     is_printer = tx.role >= Role.printer.rank
-    only_staff_spoil = rows.all_old_rows(before.rows, _ => is_printer)
-    tx.guard_rule("only the printer or a curator records a spoiled row", only_staff_spoil)
+    only_staff_record = rows.all_old_rows(before.rows, _ => is_printer)
+    tx.guard_rule("only staff record a printed or spoiled row", only_staff_record)
 
     is_curator = tx.role >= Role.curator.rank
     only_curators_stock = rolls.all_changes(

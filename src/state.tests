@@ -142,6 +142,7 @@ test "a row is cut from new paper, and stays as it was cut" {
 }
 
 fn mark(edit state: State, status: Status, cause: Cause?) {
+  if not state.row("row").is_printed { state.mark_printed("row") }
   _ = state.rows.update("row", row => {
     row.status = status
     row.spoil = Spoil { note: "", recorded_by: "moussa", at: Moment.epoch(), cause }
@@ -159,7 +160,7 @@ test "the reserve pays for reprints, once, when staff record them" {
   order(edit before)
   expect broken_by("moussa", :printer, state => reprint(edit state, "first"), before) is none
   expect broken_by("awa", :photographer, state => reprint(edit state, "first"), before)
-    == "only the printer or a curator records a spoiled row"
+    == "only staff record a printed or spoiled row"
 
   reprint(edit before, "first")
   expect broken_by("moussa", :printer, state => reprint(edit state, "second"), before)
@@ -282,4 +283,45 @@ test "a reprint can be made just if the reserve and a roll both cover it" {
   _ = state.rolls.update("roll", roll => { roll.length_mm = roll.used_mm + left_mm })
   row = state.rows.get("row") else panic("it was ordered")
   expect (state.plan_reprint(row) is none) == (reserve_mm < 100 or left_mm < 100)
+}
+
+test "only staff print, and a roll's queue is as long as its unprinted rows" {
+  before = ordered_and_marked(:good, none)
+  expect broken_by("moussa", :printer, state => state.mark_printed("row"), before) is none
+  expect broken_by("awa", :photographer, state => state.mark_printed("row"), before)
+    == "only staff record a printed or spoiled row"
+
+  is_row_marked = each(true, false)
+  broken = broken_by(
+    "moussa",
+    :printer,
+    state => if is_row_marked {
+      _ = state.rows.update("row", row => { row.is_printed = true })
+    } else {
+      _ = state.rolls.update("roll", roll => { roll.queued_mm = 0 })
+    },
+    before,
+  )
+
+  expect broken == "a roll's queue is as long as its unprinted rows"
+}
+
+const final_rule = "a row begins unprinted, and is final once it's printed"
+
+test "a row begins unprinted, and is final once it's printed" {
+  expect broken_by("awa", :curator, state => {
+    order(edit state)
+    state.mark_printed("row")
+  }) == final_rule
+
+  var before = ordered_and_marked(:good, none)
+  before.mark_printed("row")
+  expect broken_by("kadi", :curator, state => {
+    _ = state.rows.update("row", row => { row.is_printed = false })
+    _ = state.rolls.update("roll", roll => { roll.queued_mm = 100 })
+  }, before) == final_rule
+
+  expect broken_by("kadi", :curator, state => {
+    _ = state.rows.update("row", row => { row.start_mm += 1 })
+  }, before) == final_rule
 }
