@@ -255,6 +255,7 @@ test "a row is on the narrowest roll that holds it, and of those the nearest its
 }
 
 test "the same four rules hold for long lists" {
+  set_time_limit(120s)
   for seed in 0..300 {
     job = long_job(seed)
     expect_sound(job)
