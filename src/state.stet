@@ -288,6 +288,16 @@ fn ranked_prints(rows: [Row]) -> List<Print> {
     .sorted_by(print => print.rank)
 }
 
+// Whether the rows on this roll lie end to end around this id, which a withdrawn row may have had.
+fn State.is_joined_at(self, roll: Str, id: Str) -> Bool {
+  earlier = @rows.all_with_key(it => it.roll, roll).before(id).reversed().limit(1).values()
+  later = @rows.all_with_key(it => it.roll, roll).after(id).limit(1).values()
+  from_mm = earlier.first().map(row => row.end_mm()) else 0
+  to_mm = later.first()?.start_mm else @rolls.get(roll)?.used_mm
+  row = @rows.get(id) else return to_mm == from_mm
+  row.start_mm == from_mm and to_mm == row.end_mm()
+}
+
 pub State is saved_state.Stored {
   keeps_members = true
 
@@ -432,6 +442,25 @@ pub State is saved_state.Stored {
     })
 
     tx.guard_rule("a row is cut from new paper, and stays as it was cut", is_on_new_paper)
+
+    is_used_exact = rows.totals_match(
+      before.rows,
+      key: row => row.roll,
+      amount: row => row.strip.length_mm,
+      totals: rolls,
+      totals_before: before.rolls,
+      total: roll => roll.used_mm,
+    )
+    used_adds_up = tx.keeps_rule("what's used of a roll is the length of its rows", is_used_exact)
+    proved require used_adds_up
+
+    // The queue and the cutting list go by ids, so this keeps them in roll order.
+    is_in_order = rows.all_changes(before.rows, (id, was, now) => {
+      was?.start_mm == now?.start_mm
+        or ((now?.roll else was?.roll) is some(roll) and after.is_joined_at(roll, id))
+    })
+
+    tx.guard_rule("a roll's rows lie end to end, in the order that they were cut", is_in_order)
 
     // These cover all rows, including two that one change adds.
     if not tx.skips_proof {

@@ -158,12 +158,12 @@ fn reprint(edit state: State, id: Str, cause: Cause? = :shop) {
 test "the reserve pays for reprints, once, when staff record them" {
   var before = festival()
   order(edit before)
-  expect broken_by("moussa", :printer, state => reprint(edit state, "first"), before) is none
-  expect broken_by("awa", :photographer, state => reprint(edit state, "first"), before)
+  expect broken_by("moussa", :printer, state => reprint(edit state, "row 2"), before) is none
+  expect broken_by("awa", :photographer, state => reprint(edit state, "row 2"), before)
     == "only staff record a printed or spoiled row"
 
-  reprint(edit before, "first")
-  expect broken_by("moussa", :printer, state => reprint(edit state, "second"), before)
+  reprint(edit before, "row 2")
+  expect broken_by("moussa", :printer, state => reprint(edit state, "row 3"), before)
     == "a row is reprinted once"
 }
 
@@ -174,7 +174,7 @@ fn broken_by_reprint_with(make_edit: fn(edit State), reserve_mm: Int = 600) -> T
   before.reserve_mm = reserve_mm
   broken_by("kadi", :curator, state => {
     make_edit(edit state)
-    reprint(edit state, "first")
+    reprint(edit state, "row 2")
   }, before)
 }
 
@@ -211,10 +211,10 @@ const blame_rule = "a row is owed a reprint just when the shop is blamed"
 
 test "a row that the photographer spoiled isn't reprinted until the shop takes the blame" {
   before = ordered_and_marked(each(Status.good, :spoiled_by_photographer), :photographer)
-  expect broken_by("moussa", :printer, state => reprint(edit state, "new", :shop), before) is none
+  expect broken_by("moussa", :printer, state => reprint(edit state, "row 2", :shop), before) is none
 
   cause = each(some(Cause.photographer), none)
-  expect broken_by("moussa", :printer, state => reprint(edit state, "new", cause), before)
+  expect broken_by("moussa", :printer, state => reprint(edit state, "row 2", cause), before)
     == blame_rule
   expect broken_by("moussa", :printer, state => mark(edit state, :awaiting_reprint, cause), before)
     == blame_rule
@@ -230,13 +230,13 @@ test "the shop can't get out of a reprint that it owes" {
 
 test "the blame for a row that's owed a reprint can't move to the photographer" {
   before = ordered_and_marked(:awaiting_reprint, :shop)
-  expect broken_by("moussa", :printer, state => reprint(edit state, "new", :photographer), before)
+  expect broken_by("moussa", :printer, state => reprint(edit state, "row 2", :photographer), before)
     == blame_rule
 }
 
 test "a reprint that was owed before causes were saved can still be made" {
   before = ordered_and_marked(:awaiting_reprint, none)
-  expect broken_by("moussa", :printer, state => reprint(edit state, "new", none), before) is none
+  expect broken_by("moussa", :printer, state => reprint(edit state, "row 2", none), before) is none
 }
 
 // Marks Awa's row as reprinted, and cuts these rows for it.
@@ -246,7 +246,7 @@ fn broken_by_reprinting(rows: [List<Print>], for_order: Str = "order") -> Text? 
   broken_by("moussa", :printer, state => {
     mark(edit state, :reprinted, :shop)
     for at, prints in rows {
-      state.cut("reprint {at}", planned_row(prints), for_order, reprint_of: "row")
+      state.cut("row {at + 2}", planned_row(prints), for_order, reprint_of: "row")
       state.reserve_mm -= 100
     }
   }, before)
@@ -324,4 +324,29 @@ test "a row begins unprinted, and is final once it's printed" {
   expect broken_by("kadi", :curator, state => {
     _ = state.rows.update("row", row => { row.start_mm += 1 })
   }, before) == final_rule
+}
+
+test "what's used of a roll is the length of its rows" {
+  var before = ordered_and_marked(:good, none)
+  add_roll(edit before)
+  broken = broken_by("kadi", :curator, state => {
+    _ = state.rolls.update("new", roll => { roll.used_mm += 1 })
+    _ = state.rolls.update("roll", roll => { roll.used_mm -= 1 })
+  }, printed(before))
+
+  expect broken == "what's used of a roll is the length of its rows"
+}
+
+fn printed(take state: State) -> State {
+  state.mark_printed("row")
+  state
+}
+
+const order_rule = "a roll's rows lie end to end, in the order that they were cut"
+
+test "a roll's rows lie end to end, in the order that they were cut" {
+  before = ordered_and_marked(:awaiting_reprint, :shop)
+  expect broken_by("moussa", :printer, state => reprint(edit state, "row 2"), before) is none
+  expect broken_by("moussa", :printer, state => reprint(edit state, "before row"), before)
+    == order_rule
 }
