@@ -31,3 +31,13 @@ pub fn check_may_see(caller: http.SignedIn<Text>, exhibitor: Str) {
 
   if caller.id != exhibitor and not sees_everyone(caller) { fail error.not_found() }
 }
+
+// The printer may see someone else's order, and so is told that they may not cancel it.
+pub fn check_may_cancel(caller: http.SignedIn<Text>, exhibitor: Str) {
+  claim fails == (caller.id != exhibitor and caller.role < 2)
+
+  check_may_see(caller, exhibitor)
+  if caller.id != exhibitor and caller.role < Role.curator.rank {
+    fail error.forbidden("only its owner or a curator can cancel an order")
+  }
+}

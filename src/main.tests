@@ -42,6 +42,11 @@ fn set_up_photographer(name: Str) -> Customer {
   _ = director.add_roll("{name} rag", 610, 210)
   _ = director.spoil(photographer.order([(600, 210)], "{name} rag").text_at("rows.0.id"), "shop")
 
+  // One order is cancelled, and another is left that can be.
+  _ = director.grant(photographer, 200)
+  queued = [0, 1].map(_ => photographer.order([(600, 100)], "{name} matte").text_at("id"))
+  _ = photographer.cancel(queued[0])
+
   Customer {
     people: [photographer.client],
     staff: [director.client],

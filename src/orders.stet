@@ -1,5 +1,5 @@
 // Photographers' orders.
-part privacy
+part cancelling, privacy
 
 import error
 import json { Json }
@@ -11,7 +11,8 @@ import ./layouts { LeftOutView, PlannedRowView, RowView }
 import ./paging { Page, Wanted }
 import ./paper { PaperName, Side, paper_type }
 import ./planning { Layout, LeftOut }
-import ./state { Order, State, database }
+import ./reprints
+import ./state { Cancellation, Order, Row, State, database }
 import ./strips { Border, Print }
 
 const max_orders_each = 1_000
@@ -23,6 +24,8 @@ pub fn add_routes(edit router: http.Router<Text>) {
     group.read("POST /previews", preview)
     group.write("POST /orders", place)
   })
+
+  router.with(reprints.bringing_paper, group => group.write("POST /orders/:id/cancel", cancel))
 }
 
 type Title = Text where it.size <= 200
@@ -92,6 +95,7 @@ data OrderView is Json {
   rows: List<RowView>,  // the layout that was charged for
   left_out: List<LeftOutView>,
   reprints: List<RowView>,
+  cancelled: Cancellation?,
 }
 
 fn view(state: State, id: Str) -> OrderView {
@@ -100,6 +104,7 @@ fn view(state: State, id: Str) -> OrderView {
     state.orders.row(id) is some(saved)
       and result.exhibitor == saved.exhibitor
       and result.charge_mm == saved.charge_mm
+      and result.cancelled == saved.cancelled
       and (every row in result.rows { row.order == id and row.reprint_of is none })
       and (every row in result.reprints { row.order == id })
   }
@@ -148,6 +153,7 @@ fn view(state: State, id: Str) -> OrderView {
     rows: rows.filter(row => row.reprint_of is none),
     left_out: order.left_out.map(layouts.left_out_view),
     reprints: rows.filter(row => row.reprint_of is not none),
+    cancelled: order.cancelled,
   }
 }
 
@@ -228,8 +234,9 @@ fn save(edit state: State, edit tx: Tx, layout: Layout) -> Text {
   id
 }
 
+// A negative length is a refund.
 fn charge(edit state: State, id: Str, length_mm: Int) {
-  var order = state.orders.get(id) else panic("the order has just been saved")
+  var order = state.orders.get(id) else panic("an order is never removed")
   var allowance = state.allowances.get(order.exhibitor) else panic("only an exhibitor can order")
   order.charge_mm += length_mm
   allowance.charged_mm += length_mm

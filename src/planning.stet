@@ -5,7 +5,8 @@ import ./packing { Addition, Packing, Piece, Shelf, Stock }
 import ./paper { Roll }
 import ./strips { Print, Strip }
 
-pub type Reason = over_allowance | too_wide | out_of_paper | unknown_paper
+// The planner never gives the last. It's for the prints of a row that was withdrawn.
+pub type Reason = over_allowance | too_wide | out_of_paper | unknown_paper | cancelled
 pub data LeftOut { print: Print, reason: Reason }
 
 pub data PlannedRow { roll: Text, strip: Strip }

@@ -58,8 +58,7 @@ fn list(_: SignedIn<Text>, request: Request) -> RollList {
 data Stocked is Json { roll: Flat<RollView>, reprints: List<RowView> }
 
 fn stocked(state: State, id: Str, take made: List<RowView>) -> Stocked {
-  roll = state.rolls.get(id) else panic("a roll is never removed")
-  Stocked { roll: Flat(view(id, roll)), reprints: made }
+  Stocked { roll: Flat(view(id, state.roll(id))), reprints: made }
 }
 
 data NewRoll is Json { paper: PaperName, width_mm: Side, length_mm: RollLength }

@@ -70,6 +70,8 @@ pub fn Person.order(self, sizes: [(Int, Int)], paper: Str = "matte") -> Reply {
   @client.post("/orders", list_of(sizes, paper))
 }
 
+pub fn Person.cancel(self, order: Str) -> Reply { @client.post("/orders/{order}/cancel", "") }
+
 pub fn Person.correct_roll(self, roll: Str, length_mm: Int) -> Reply {
   @client.put("/rolls/{roll}/length", json.object().put("length_mm", length_mm).finish())
 }

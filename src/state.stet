@@ -16,7 +16,15 @@ pub fn Allowance.left_mm(self) -> Int { @granted_mm - @charged_mm }
 // An exhibitor's share, or extra length. A negative one corrects a mistake.
 pub data Grant { length_mm: Int, note: Note, curator: Text, at: Moment }
 
-pub data Order { exhibitor: Text, at: Moment, charge_mm: Int, left_out: List<LeftOut> }
+pub data Cancellation { recorded_by: Text, at: Moment }
+
+pub data Order {
+  exhibitor: Text,
+  at: Moment,
+  charge_mm: Int,
+  left_out: List<LeftOut>,
+  cancelled: Cancellation? = none,
+}
 
 pub data OrderIndexes { exhibitor: store.Index<Text> }
 
@@ -112,7 +120,8 @@ pub State is store.Tables
 
 pub const database = saved_state.Database<State>.new()
 
-// For an id that this change has already come across.
+// These two are for an id that the change has already come across.
+pub fn State.roll(self, id: Str) -> Roll { @rolls.get(id) else panic("a roll is never removed") }
 pub fn State.row(self, id: Str) -> Row { @rows.get(id) else panic("the row hasn't been withdrawn") }
 
 // Takes the next stretch of a roll for a row. The caller pays for it. If the planner has proposed
@@ -128,7 +137,7 @@ pub fn State.cut(edit self, id: Str, planned: PlannedRow, order: Str, reprint_of
     }
   }
 
-  var roll = @rolls.get(planned.roll) else panic("a roll is never removed")
+  var roll = @roll(planned.roll)
   row = Row {
     order,
     roll: planned.roll,
@@ -147,7 +156,7 @@ pub fn State.cut(edit self, id: Str, planned: PlannedRow, order: Str, reprint_of
 
 // Takes the row at the head of a roll's queue off it.
 pub fn State.mark_printed(edit self, id: Str) {
-  var row = @row(id), roll = @rolls.get(row.roll) else panic("a roll is never removed")
+  var row = @row(id), roll = @roll(row.roll)
   if row.is_printed or row.start_mm != roll.printed_mm() {
     panic("a roll is printed from its start")
   }
@@ -288,6 +297,10 @@ fn ranked_prints(rows: [Row]) -> List<Print> {
     .sorted_by(print => print.rank)
 }
 
+fn State.is_newly_cancelled(self, before: State, order: Str) -> Bool {
+  before.orders.get(order)?.cancelled is none and @orders.get(order)?.cancelled is not none
+}
+
 // Whether the rows on this roll lie end to end around this id, which a withdrawn row may have had.
 fn State.is_joined_at(self, roll: Str, id: Str) -> Bool {
   earlier = @rows.all_with_key(it => it.roll, roll).before(id).reversed().limit(1).values()
@@ -341,12 +354,31 @@ pub State is saved_state.Stored {
     only_orders_cost = tx.keeps_rule("an allowance pays for its orders alone", is_allowance_exact)
     proved require only_orders_cost
 
-    is_own = orders.all_changes(
-      before.orders,
-      (_, was, now) => was is none and now?.exhibitor == tx.user_id,
+    is_own = orders.all_changes(before.orders, (_, was, now) => {
+      order = now else return false
+      earlier = was else return order.exhibitor == tx.user_id and order.cancelled is none
+      (order.exhibitor, order.at) == (earlier.exhibitor, earlier.at)
+        and earlier.cancelled is none
+        and order.cancelled?.recorded_by == tx.user_id
+    })
+
+    orders_are_own = tx.keeps_rule(
+      "an order is placed by its exhibitor, and only changes as it's cancelled",
+      is_own,
     )
-    orders_are_own = tx.keeps_rule("an order is placed by its exhibitor, and is final", is_own)
     proved require orders_are_own
+
+    is_cancelled = rows.all_changes(before.rows, (_, was, now) => match (was, now) {
+      (none, some(row)) => row.reprint_of is not none or not before.orders.has(row.order)
+      (some(row), none) => row.reprint_of is none and after.is_newly_cancelled(before, row.order)
+      else => true
+    })
+
+    only_cancelling_withdraws = tx.keeps_rule(
+      "an order only gains reprints, and only loses other rows, by cancelling",
+      is_cancelled,
+    )
+    proved require only_cancelling_withdraws
 
     // The reserve and reprints.
     reprinted = rows.total_change(before.rows, row => row.reprinted_mm())
@@ -430,18 +462,17 @@ pub State is saved_state.Stored {
       tx.keeps_rule("a row begins unprinted, and is final once it's printed", is_final)
     proved require printing_is_final
 
-    is_on_new_paper = rows.all_changes(before.rows, (_, was, now) => {
-      row = now else return false
+    is_as_cut = rows.all_changes(before.rows, (id, was, now) => {
+      row = now else return true
       if was is some(earlier) {
-        return row.is_same_cut(earlier) and row.start_mm == earlier.start_mm
+        return row.is_same_cut(earlier) and row.start_mm <= earlier.start_mm
       }
 
-      // A reprint may be on a roll that this change adds.
-      used_mm = before.rolls.get(row.roll)?.used_mm else 0
-      rolls.get(row.roll) is some(roll) and row.start_mm >= used_mm and row.lies_on(roll)
+      is_last = before.rows.all_with_key(it => it.roll, row.roll).after(id).count() == 0
+      is_last and rolls.get(row.roll) is some(roll) and row.lies_on(roll)
     })
 
-    tx.guard_rule("a row is cut from new paper, and stays as it was cut", is_on_new_paper)
+    tx.guard_rule("a row is cut behind the others, and only moves to close up", is_as_cut)
 
     is_used_exact = rows.totals_match(
       before.rows,
@@ -474,10 +505,20 @@ pub State is saved_state.Stored {
 
     // Who may make the change. Routes refuse first, so these catch one that forgets to.
     is_printer = tx.role >= Role.printer.rank
-    only_staff_record = rows.all_old_rows(before.rows, _ => is_printer)
+    only_staff_record = rows.all_changes(before.rows, (_, was, now) => {
+      (some(earlier), some(row)) = (was, now) else return true
+      is_printer
+        or (row.is_printed, row.status, row.spoil)
+          == (earlier.is_printed, earlier.status, earlier.spoil)
+    })
+
     tx.guard_rule("only staff record a printed or spoiled row", only_staff_record)
 
     is_curator = tx.role >= Role.curator.rank
+    only_owners_cancel =
+      orders.all_old_rows(before.orders, order => is_curator or order.exhibitor == tx.user_id)
+    tx.guard_rule("only its owner or a curator cancels an order", only_owners_cancel)
+
     only_curators_stock = rolls.all_changes(
       before.rolls,
       (_, was, now) => is_curator or was?.length_mm == now?.length_mm,

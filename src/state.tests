@@ -125,20 +125,38 @@ test "an order's charge is the length of its rows" {
     == "an order's charge is the length of its rows"
 }
 
+const order_rule = "an order is placed by its exhibitor, and only changes as it's cancelled"
+
 test "an allowance pays for its owner's orders alone" {
   expect broken_by("awa", :photographer, state => charge(edit state, 1))
     == "an allowance pays for its orders alone"
-  expect broken_by("kadi", :curator, state => order(edit state))
-    == "an order is placed by its exhibitor, and is final"
+  expect broken_by("kadi", :curator, state => order(edit state)) == order_rule
 }
 
-test "a row is cut from new paper, and stays as it was cut" {
+const cut_rule = "a row is cut behind the others, and only moves to close up"
+
+test "a row is cut behind the others, and only moves to close up" {
   broken = broken_by("awa", :photographer, state => {
     order(edit state)
     _ = state.rows.update("row", row => { row.start_mm += 1 })
   })
 
-  expect broken == "a row is cut from new paper, and stays as it was cut"
+  expect broken == cut_rule
+
+  owed = ordered_and_marked(:awaiting_reprint, :shop)
+  expect broken_by("moussa", :printer, state => reprint(edit state, "before row"), owed) == cut_rule
+
+  // Awa's row is swapped for another as long, or is put back behind a later one.
+  changed = broken_by("kadi", :curator, state => {
+    _ = state.rows.update("row", row => { row.strip = planned_row([print(1)]).strip })
+  }, with_queue())
+
+  swapped = broken_by("kadi", :curator, state => {
+    move(edit state, "row", 100)
+    move(edit state, "row 2", 0)
+  }, with_queue())
+
+  expect changed == cut_rule and swapped == cut_rule
 }
 
 fn mark(edit state: State, status: Status, cause: Cause?) {
@@ -342,11 +360,126 @@ fn printed(take state: State) -> State {
   state
 }
 
-const order_rule = "a roll's rows lie end to end, in the order that they were cut"
+// Awa's row has one of Seydou's behind it, and neither is printed.
+fn with_queue() -> State {
+  var state = ordered_and_marked(:good, none)
+  state.cut("row 2", planned_row(), "seydou's")
+  state.orders.put("seydou's", Order {
+    exhibitor: "seydou",
+    at: Moment.epoch(),
+    charge_mm: 100,
+    left_out: [],
+  })
+
+  state.allowances.put("seydou", Allowance { granted_mm: 100, charged_mm: 100 })
+  state.reserve_mm -= 100
+  state
+}
+
+fn move(edit state: State, id: Str, start_mm: Size) {
+  _ = state.rows.update(id, row => { row.start_mm = start_mm })
+}
+
+// Takes one of Awa's rows off the end of what's used of the roll, and gives its length to the
+// reserve.
+fn remove(edit state: State, id: Str) {
+  row = state.row(id)
+  state.rows.remove(id)
+  _ = state.rolls.update("roll", roll => {
+    roll.queued_mm -= row.queued_mm()
+    roll.used_mm -= 100
+  })
+
+  state.reserve_mm += 100
+}
+
+// `by` is who it's recorded as cancelled by, if anyone.
+fn cancel(edit state: State, by: Text?, refund_mm: Int = 100) {
+  remove(edit state, "row")
+  charge(edit state, -refund_mm)
+  _ = state.orders.update("order", order => {
+    order.charge_mm -= refund_mm
+    order.cancelled = by.map(recorded_by => Cancellation { recorded_by, at: Moment.epoch() })
+  })
+}
+
+test "only its owner or a curator cancels an order, in their own name" {
+  before = ordered_and_marked(:good, none)
+  expect broken_by("awa", :photographer, state => cancel(edit state, "awa"), before) is none
+  expect broken_by("kadi", :curator, state => cancel(edit state, "kadi"), before) is none
+  expect broken_by("moussa", :printer, state => cancel(edit state, "moussa"), before)
+    == "only its owner or a curator cancels an order"
+
+  by = each(some("awa"), none)
+  expect broken_by("kadi", :curator, state => cancel(edit state, by), before) == order_rule
+}
+
+test "an order is cancelled once, and is never removed or given away" {
+  var before = ordered_and_marked(:good, none)
+  cancel(edit before, "awa")
+  broken = broken_by(
+    "awa",
+    :curator,
+    state => match each(0..3) {
+      0 => state.orders.remove("order")
+      1 => {
+        _ = state.orders.update("order", order => { order.exhibitor = "seydou" })
+      }
+      else => {
+        _ = state.orders.update("order", order => {
+          order.left_out.push(LeftOut { print: print(1), reason: :cancelled })
+        })
+      }
+    },
+    before,
+  )
+
+  expect broken == order_rule
+}
+
+test "a refund is the length of the rows that are withdrawn" {
+  broken = broken_by(
+    "awa",
+    :photographer,
+    state => cancel(edit state, "awa", each(0, 99)),
+    ordered_and_marked(:good, none),
+  )
+  expect broken == "an order's charge is the length of its rows"
+}
+
+test "a printed row isn't withdrawn" {
+  before = printed(ordered_and_marked(:good, none))
+  expect broken_by("awa", :photographer, state => cancel(edit state, "awa"), before) == final_rule
+}
+
+test "an order only gains reprints, and only loses other rows, by cancelling" {
+  rule = "an order only gains reprints, and only loses other rows, by cancelling"
+  var before = ordered_and_marked(:good, none)
+  expect broken_by("awa", :photographer, state => {
+    cancel(edit state, "awa", refund_mm: 0)
+    state.cut("row 2", planned_row(), "order")
+    state.reserve_mm -= 100
+  }, before) == rule
+
+  reprint(edit before, "row 2")
+  expect broken_by("awa", :photographer, state => {
+    remove(edit state, "row 2")
+    _ = state.orders.update("order", order => {
+      order.cancelled = Cancellation { recorded_by: "awa", at: Moment.epoch() }
+    })
+  }, before) == rule
+}
+
+fn broken_by_closing_up(start_mm: Size) -> Text? {
+  broken_by("awa", :photographer, state => {
+    cancel(edit state, "awa")
+    move(edit state, "row 2", start_mm)
+  }, with_queue())
+}
 
 test "a roll's rows lie end to end, in the order that they were cut" {
-  before = ordered_and_marked(:awaiting_reprint, :shop)
-  expect broken_by("moussa", :printer, state => reprint(edit state, "row 2"), before) is none
-  expect broken_by("moussa", :printer, state => reprint(edit state, "before row"), before)
-    == order_rule
+  rule = "a roll's rows lie end to end, in the order that they were cut"
+  expect broken_by_closing_up(0) is none
+  expect broken_by_closing_up(each(1, 100)) == rule
+  expect broken_by("kadi", :curator, state => move(edit state, "row 2", 99), with_queue()) == rule
 }
