@@ -10,6 +10,9 @@ fn cancel(caller: SignedIn<Text>, request: Request, id: Str) -> Response {
 fn cancel_for(caller: SignedIn<Text>, edit state: State, edit tx: Tx, id: Str) -> OrderView {
   access.check_may_cancel(caller, error.found(state.orders.get(id)).exhibitor)
   withdraw_order(edit state, id, Cancellation { recorded_by: tx.user_id, at: tx.now })
+
+  // These may be others' rows, so they aren't shown.
+  _ = reprints.make_waiting(edit state, edit tx)
   view(state, id)
 }
 

@@ -182,3 +182,62 @@ test "the queue's next page misses nothing if rows close up meanwhile" {
     expect column(shop.printer.client.get("{path}&from={next}"), "items", "id") == [shop.c]
   })
 }
+
+// The rag is used up, the reserve is 500, and the shop is blamed for `a`, which waits.
+fn open_queue_with_a_waiting() -> Queued {
+  shop = open_queue()
+  _ = shop.director.add_roll("matte", 610, 1_550)
+  _ = shop.director.correct_roll(shop.rag, 1_450)
+  expect shop.printer.spoil(shop.a, "shop").text_at("row.status") == "awaiting_reprint"
+  shop
+}
+
+test "a waiting reprint has first call on the paper, and only its owner is shown it" {
+  with_server(() => {
+    shop = open_queue_with_a_waiting()
+    cancelled = shop.modibo.cancel(shop.modibos)
+    expect cancelled.int_at("charge_mm") == 0 and shop.modibo.left_mm() == 1_000
+    expect cancelled.json_at("rows") == "[]" and cancelled.json_at("reprints") == "[]"
+    expect not cancelled.contains(shop.a) and not cancelled.contains(shop.awas)
+
+    awas = shop.awa.client.get("/orders/{shop.awas}")
+    expect column(awas, "reprints", "reprint_of") == [shop.a]
+    expect awas.int_at("charge_mm") == 900 and shop.awa.left_mm() == 600
+    queue = [(shop.b, 500), (awas.text_at("reprints.0.id"), 900)]
+    shop.expect_queue(queue, printed_mm: 500, used_mm: 1_400)
+    expect shop.printer.waiting().is_empty() and shop.printer.reserve_mm() == 0
+  })
+}
+
+test "a row that waits is still owed its reprint once its order is cancelled" {
+  with_server(() => {
+    shop = open_queue_with_a_waiting()
+    expect shop.awa.cancel(shop.awas).text_at("rows.0.status") == "awaiting_reprint"
+    expect shop.printer.waiting() == [shop.a]
+
+    reprint = shop.director.correct_roll(shop.rag, 1_550).text_at("reprints.0.id")
+    expect column(shop.awa.client.get("/orders/{shop.awas}"), "reprints", "id") == [reprint]
+    expect shop.awa.left_mm() == 1_000 and shop.printer.reserve_mm() == 100
+  })
+}
+
+test "my own reprint is made behind the rows that close up, and is in my reply" {
+  with_server(() => {
+    shop = open_queue_with_a_waiting()
+    _ = shop.director.correct_roll(shop.rag, 1_550)
+    cancelled = shop.awa.cancel(shop.awas)
+    queue = [(shop.c, 500), (cancelled.text_at("reprints.0.id"), 1_050)]
+    shop.expect_queue(queue, printed_mm: 500, used_mm: 1_550)
+    expect shop.awa.client.get("/orders/{shop.awas}").body == cancelled.body
+    expect shop.awa.left_mm() == 1_000 and shop.printer.reserve_mm() == 100
+  })
+}
+
+test "a refund doesn't pay for a reprint that the reserve can't cover" {
+  with_server(() => {
+    shop = open_queue_with_a_waiting()
+    _ = shop.director.grant(shop.awa, 1)
+    expect shop.modibo.cancel(shop.modibos).status() == 200 and shop.modibo.left_mm() == 1_000
+    expect shop.printer.waiting() == [shop.a] and shop.printer.reserve_mm() == 499
+  })
+}

@@ -268,11 +268,14 @@ inline fn are_grants_listed(before: State, after: State) -> Bool {
   each_is_paid and each_is_listed
 }
 
-// Whether no roll has been added or lengthened, and none of a grant has been taken back.
+// Whether no roll has been added, lengthened or given paper back, and none of a grant has been
+// taken back.
 pub spec fn State.has_no_more_paper(self, before: State) -> Bool {
   no_roll_grows = every id: Text {
     if @rolls.row(id) is some(now) {
-      before.rolls.row(id) is some(was) and now.length_mm <= was.length_mm
+      before.rolls.row(id) is some(was)
+        and now.length_mm <= was.length_mm
+        and now.used_mm >= was.used_mm
     }
   }
 
@@ -392,15 +395,17 @@ pub State is saved_state.Stored {
     reserve_is_covered = tx.keeps_rule("the reserve is never overspent", is_covered)
     proved require reserve_is_covered
 
-    // A negative grant can set reprints off. Like any grant, it moves an allowance by just the
-    // length that's listed.
+    // A negative grant can set reprints off, and so can cancelling. The first moves an allowance by
+    // just the length that's listed, and the second only refunds.
     is_free = reprinted == 0 or allowances.all_changes(before.allowances, (exhibitor, was, now) => {
-      was?.charged_mm == now?.charged_mm
-        and after.granted_mm(exhibitor) < before.granted_mm(exhibitor)
+      (granted_mm, was_granted_mm) = (after.granted_mm(exhibitor), before.granted_mm(exhibitor))
+      (charged_mm, was_charged_mm) = (now?.charged_mm else 0, was?.charged_mm else 0)
+      (granted_mm < was_granted_mm and charged_mm == was_charged_mm)
+        or (granted_mm == was_granted_mm and charged_mm < was_charged_mm)
     })
 
     reprints_are_free =
-      tx.keeps_rule("only a negative grant moves an allowance with a reprint", is_free)
+      tx.keeps_rule("only a negative grant or a refund moves an allowance with a reprint", is_free)
     proved require reprints_are_free
 
     is_owed = rows.all_changes(before.rows, (_, was, now) => {
@@ -505,11 +510,13 @@ pub State is saved_state.Stored {
 
     // Who may make the change. Routes refuse first, so these catch one that forgets to.
     is_printer = tx.role >= Role.printer.rank
+    is_cancelling = not orders.all_old_rows(before.orders, _ => false)
     only_staff_record = rows.all_changes(before.rows, (_, was, now) => {
       (some(earlier), some(row)) = (was, now) else return true
+      is_first_call = is_cancelling and earlier.status is :awaiting_reprint
       is_printer
-        or (row.is_printed, row.status, row.spoil)
-          == (earlier.is_printed, earlier.status, earlier.spoil)
+        or ((row.is_printed, row.spoil) == (earlier.is_printed, earlier.spoil)
+          and (row.status == earlier.status or is_first_call))
     })
 
     tx.guard_rule("only staff record a printed or spoiled row", only_staff_record)

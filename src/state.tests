@@ -196,10 +196,10 @@ fn broken_by_reprint_with(make_edit: fn(edit State), reserve_mm: Int = 600) -> T
   }, before)
 }
 
-test "a reprint can follow a negative grant, and can't move an allowance in any other way" {
+test "a reprint can follow a negative grant, and can't take from an allowance in any other way" {
   expect broken_by_reprint_with(state => grant(edit state, -100)) is none
   expect broken_by_reprint_with(state => grant(edit state, 100))
-    == "only a negative grant moves an allowance with a reprint"
+    == "only a negative grant or a refund moves an allowance with a reprint"
   expect broken_by_reprint_with(state => charge(edit state, 100))
     == "an allowance pays for its orders alone"
 
@@ -482,4 +482,49 @@ test "a roll's rows lie end to end, in the order that they were cut" {
   expect broken_by_closing_up(0) is none
   expect broken_by_closing_up(each(1, 100)) == rule
   expect broken_by("kadi", :curator, state => move(edit state, "row 2", 99), with_queue()) == rule
+}
+
+// Seydou's row waits, and Awa's order has a row behind it.
+fn with_row_waiting() -> State {
+  var state = festival()
+  state.cut("owed", planned_row(), "seydou's")
+  state.mark_printed("owed")
+  _ = state.rows.update("owed", row => {
+    row.status = :awaiting_reprint
+    row.spoil = Spoil { note: "", recorded_by: "moussa", at: Moment.epoch(), cause: :shop }
+  })
+
+  state.reserve_mm -= 100
+  order(edit state)
+  state
+}
+
+fn make_owed(edit state: State) {
+  _ = state.rows.update("owed", row => { row.status = :reprinted })
+  state.cut("row 2", planned_row(), "seydou's", reprint_of: "owed")
+  state.reserve_mm -= 100
+}
+
+test "a photographer only sets a reprint off by cancelling, and none is made with an order" {
+  expect broken_by("awa", :photographer, state => {
+    cancel(edit state, "awa")
+    make_owed(edit state)
+  }, with_row_waiting()) is none
+
+  expect broken_by("awa", :photographer, make_owed, with_row_waiting())
+    == "only staff record a printed or spoiled row"
+
+  expect broken_by("awa", :curator, state => {
+    make_owed(edit state)
+    state.cut("row 3", planned_row(), "new")
+    state.orders.put("new", Order {
+      exhibitor: "awa",
+      at: Moment.epoch(),
+      charge_mm: 100,
+      left_out: [],
+    })
+
+    charge(edit state, 100)
+    state.reserve_mm -= 100
+  }, with_row_waiting()) == "only a negative grant or a refund moves an allowance with a reprint"
 }
