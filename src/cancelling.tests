@@ -1,4 +1,5 @@
-import server/scenarios { kill, start }
+import tasks
+import server/scenarios { kill, power_loss, start }
 import ./scenes { Queued, column, exhibitor, hire, open_queue, with_server }
 
 with scenarios
@@ -239,5 +240,68 @@ test "a refund doesn't pay for a reprint that the reserve can't cover" {
     _ = shop.director.grant(shop.awa, 1)
     expect shop.modibo.cancel(shop.modibos).status() == 200 and shop.modibo.left_mm() == 1_000
     expect shop.printer.waiting() == [shop.a] and shop.printer.reserve_mm() == 499
+  })
+}
+
+test "a row that's printed and cancelled at the same moment is one or the other" {
+  with_server(() => {
+    shop = open_queue()
+    (cancelled, printed) = simulate(
+      only: [],
+      () => tasks.all(() => shop.awa.cancel(shop.awas), () => shop.printer.print(shop.c)),
+    )
+
+    if cancelled.status() == 200 {
+      expect column(printed, "rows", "id") == [shop.c] and printed.int_at("rows.0.start_mm") == 0
+      expect shop.awa.left_mm() == 1_500
+      shop.expect_queue([], printed_mm: 550, used_mm: 550)
+    } else {
+      expect cancelled.text_at("error") == "nothing_to_cancel" and shop.awa.left_mm() == 600
+      expect column(printed, "rows", "id") == [shop.a, shop.b, shop.c]
+      shop.expect_queue([], printed_mm: 1_450, used_mm: 1_450)
+    }
+
+    expect shop.cutting_list().json_at("items") == printed.json_at("rows")
+  })
+}
+
+test "cancels at the same time refund each order once, and no order comes before a reprint" {
+  with_server(() => {
+    shop = open_queue_with_a_waiting()
+    statuses = simulate(only: [], () => tasks.map_index(4, at => match at {
+      0 => shop.modibo.cancel(shop.modibos).status()
+      1 => shop.director.cancel(shop.modibos).status()
+      2 => shop.awa.cancel(shop.awas).status()
+      else => shop.awa.order([(600, 451)], "rag").status()
+    }))
+
+    expect statuses[..2].sorted() == [200, 409] and statuses[2..] == [200, 409]
+    expect shop.awa.left_mm() == 1_000 and shop.modibo.left_mm() == 1_000
+    reprint = shop.awa.client.get("/orders/{shop.awas}").text_at("reprints.0.id")
+    shop.expect_queue([(reprint, 500)], printed_mm: 500, used_mm: 1_000)
+  })
+}
+
+test "whatever fails, a refund and its reprints are saved together, and a retry makes them once" {
+  with_server(() => {
+    shop = open_queue_with_a_waiting()
+    _ = shop.director.correct_roll(shop.rag, 1_550)
+    awa = shop.awa.with_key("a typo")
+    first = simulate(() => awa.cancel(shop.awas))
+    power_loss()
+    start([])
+
+    if shop.awa.left_mm() == 600 {
+      expect first.end is not :status(200) and shop.printer.waiting() == [shop.a]
+      shop.expect_queue([(shop.b, 500), (shop.c, 900)], printed_mm: 500, used_mm: 1_450)
+    } else {
+      expect shop.printer.waiting().is_empty()
+    }
+
+    retry = awa.cancel(shop.awas)
+    if first.end is :status(200) { expect retry.body == first.body }
+    queue = [(shop.c, 500), (retry.text_at("reprints.0.id"), 1_050)]
+    shop.expect_queue(queue, printed_mm: 500, used_mm: 1_550)
+    expect shop.awa.left_mm() == 1_000 and shop.printer.reserve_mm() == 100
   })
 }

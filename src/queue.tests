@@ -1,4 +1,4 @@
-import server/scenarios { kill, start }
+import server/scenarios { kill, power_loss, start }
 import ./scenes { column, open_queue, with_server }
 
 with scenarios
@@ -96,5 +96,20 @@ test "a refused request marks nothing" {
     expect shop.printer.print("nothing").status() == 404
     expect shop.printer.client.get("/rolls/nothing/queue").status() == 404
     shop.expect_queue([(shop.a, 0), (shop.b, 500), (shop.c, 900)], printed_mm: 0, used_mm: 1_450)
+  })
+}
+
+test "whatever fails, rows are marked together, and a retry lists them" {
+  with_server(() => {
+    shop = open_queue()
+    printer = shop.printer.with_key("to the machine")
+    first = simulate(() => printer.print(shop.b))
+    power_loss()
+    start([])
+
+    marked = column(shop.cutting_list(), "items", "is_printed").count(it => it == "true")
+    expect marked == 2 or (marked == 0 and first.end is not :status(200))
+    expect column(printer.print(shop.b), "rows", "id") == [shop.a, shop.b]
+    shop.expect_queue([(shop.c, 900)], printed_mm: 900, used_mm: 1_450)
   })
 }
