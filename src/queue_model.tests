@@ -1,0 +1,156 @@
+// Compares the server with a plain model of printing, spoiling and cancelling. Each print takes its
+// roll's whole width, and so is a row of its own.
+import json { Json }
+import random
+import server/scenarios
+import ./scenes { Person, column, exhibitor, signed_in, with_server }
+
+with scenarios
+
+const papers: List<Text> = ["rag", "matte"]
+const roll_lengths: List<Int> = [1_500, 6_000]
+const share_mm = 3_000
+
+// Rolls, people and orders are known by their positions.
+data Row {
+  roll: Int,
+  order: Int,
+  length_mm: Int,
+  is_reprint: Bool = false,
+  is_printed: Bool = false,
+  is_blamed: Bool = false,
+  is_waiting: Bool = false,
+}
+
+// `rows` is in the order that they were cut, and `owners` has each order's.
+data Model { rows: List<Row> = [], owners: List<Int> = [], reserve_mm: Int = 1_500 }
+
+fn length_of(rows: [Row]) -> Int { rows.sum(row => row.length_mm) }
+fn Model.on(self, roll: Int) -> List<Row> { @rows.filter(row => row.roll == roll) }
+fn Model.room_mm(self, roll: Int) -> Int { roll_lengths[roll] - length_of(@on(roll)) }
+
+fn Model.left_mm(self, person: Int) -> Int {
+  share_mm - length_of(@rows.filter(row => @owners[row.order] == person and not row.is_reprint))
+}
+
+fn Model.print(edit self, last: Int) {
+  roll = @rows[last].roll
+  for edit row in @rows[..last + 1] {
+    if row.roll == roll { row.is_printed = true }
+  }
+}
+
+fn Model.try_reprint(edit self, at: Int) {
+  Row { roll, order, length_mm, is_waiting, .. } = @rows[at]
+  if not is_waiting or length_mm > min(@reserve_mm, @room_mm(roll)) { return }
+  @rows[at].is_waiting = false
+  @rows.push(Row { roll, order, length_mm, is_reprint: true })
+  @reserve_mm -= length_mm
+}
+
+fn Model.blame_shop(edit self, at: Int) -> Bool {
+  if @rows[at].is_blamed { return false }
+  @print(at)
+  @rows[at].is_blamed = true
+  @rows[at].is_waiting = true
+  @try_reprint(at)
+  true
+}
+
+fn Model.cancel(edit self, order: Int) -> Bool {
+  kept = @rows.filter(row => row.order != order or row.is_printed or row.is_reprint)
+  if kept.size == @rows.size { return false }
+  @rows = kept
+  for at in 0..kept.size { @try_reprint(at) }
+  true
+}
+
+data Wanted is Json { paper: Text, width_mm: Int = 610, height_mm: Int }
+data Shown is Json { id: Text, order: Text, start_mm: Int, length_mm: Int, is_printed: Bool }
+data Listed is Json { items: List<Shown> }
+
+data Shop { director: Person, people: List<Person>, rolls: List<Text>, orders: List<Text> = [] }
+
+fn Shop.listed(self, roll: Int, list: Str) -> List<Shown> {
+  json.decode<Listed>(@director.client.get("/rolls/{@rolls[roll]}/{list}?limit=200").body).items
+}
+
+fn Shop.row_id(self, model: Model, at: Int) -> Text {
+  roll = model.rows[at].roll
+  @listed(roll, "rows")[model.rows[..at].count(row => row.roll == roll)].id
+}
+
+// Orders one or two prints on each paper, or as many of those as there's room for.
+fn Shop.order(edit self, edit model: Model, edit rng: random.Rng) {
+  (person, order) = (rng.below(2), model.owners.size)
+  model.owners.push(person)
+  var prints = List<Wanted>()
+  for roll, paper in papers {
+    length_mm = 100 * (1 + rng.below(3))
+    for _ in 0..=rng.below(2) {
+      if length_mm > min(model.left_mm(person), model.room_mm(roll)) { break }
+      model.rows.push(Row { roll, order, length_mm })
+      prints.push(Wanted { paper, height_mm: length_mm })
+    }
+  }
+
+  if prints.is_empty() { return model.owners.truncate(order) }
+  body = json.object().put("prints", prints).finish()
+  @orders.push(@people[person].client.post("/orders", body).text_at("id"))
+}
+
+fn Shop.take_step(edit self, edit model: Model, edit rng: random.Rng) {
+  kind = rng.below(10)
+  if kind < 4 or model.rows.is_empty() { return @order(edit model, edit rng) }
+
+  at = rng.below(model.rows.size)
+  if kind < 5 {
+    unprinted = model.rows.count(row => not row.is_printed)
+    marked = @director.print(@row_id(model, at)).int_at("rows.size")
+    model.print(at)
+    expect marked == unprinted - model.rows.count(row => not row.is_printed)
+  } else if kind < 7 {
+    status = @director.spoil(@row_id(model, at / 2), "shop").status()
+    expect status == if model.blame_shop(at / 2) { 200 } else { 409 }
+  } else {
+    order = model.rows[at].order
+    status = @people[model.owners[order]].cancel(@orders[order]).status()
+    expect status == if model.cancel(order) { 200 } else { 409 }
+  }
+}
+
+fn Shop.expect_matches(self, model: Model) {
+  stock = @director.client.get("/rolls")
+  for roll in 0..papers.size {
+    (rows, shown) = (model.on(roll), @listed(roll, "rows"))
+    expect shown.size == rows.size
+    for at, row in rows {
+      (order, start_mm) = (@orders[row.order], length_of(rows[..at]))
+      Row { length_mm, is_printed, .. } = row
+      expect shown[at] == Shown { id: shown[at].id, order, start_mm, length_mm, is_printed }
+    }
+
+    expect @listed(roll, "queue") == shown.filter(row => not row.is_printed)
+    expect stock.int_at("items.{roll}.used_mm") == length_of(rows)
+    expect stock.int_at("items.{roll}.printed_mm") == length_of(rows.filter(row => row.is_printed))
+  }
+
+  for at, person in @people { expect person.left_mm() == model.left_mm(at) }
+  expect @director.reserve_mm() == model.reserve_mm
+  expect @director.waiting().size == model.rows.count(row => row.is_waiting)
+}
+
+test "printing, spoiling and cancelling agree with a plain model" {
+  set_time_limit(120s)
+  seed = each(0..20)
+  with_server(() => {
+    director = signed_in("director")
+    rolls = [0, 1].map(at => director.add_roll(papers[at], 610, roll_lengths[at]).text_at("id"))
+    people = ["awa", "modibo"].map(name => exhibitor(name, share_mm))
+    var shop = Shop { director, people, rolls }, model = Model {}, rng = random.new(seed)
+    for _ in 0..30 {
+      shop.take_step(edit model, edit rng)
+      shop.expect_matches(model)
+    }
+  })
+}
