@@ -69,6 +69,7 @@ fn main() {
   crowded = orders[1].rows[0]
   outcome = director.api.post_json<Outcome>("/rows/{crowded.id}/spoil", `{"cause":"shop"}`)
   if outcome.reprints.flat_map(row => row.prints) != crowded.prints { panic("the reprint differs") }
+  orders[1].rows[0].is_printed = true
 
   // It's all really on the disk.
   _ = exec.stop(server, :kill, 0s)

@@ -11,9 +11,19 @@ data Session is Json { id: Text, token: Text }
 pub data Roll is Json { paper: Text, width_mm: Int, length_mm: Int }
 pub data Saved is Json { id: Text }
 pub data Print is Json { title: Text, paper: Text, width_mm: Int, height_mm: Int, border_mm: Int }
-pub data Row is Json { id: Text, length_mm: Int, prints: List<Print> }
+
+pub data Row is Json {
+  id: Text,
+  start_mm: Int,
+  length_mm: Int,
+  is_printed: Bool,
+  prints: List<Print>,
+}
+
 pub data Order is Json { id: Text, charge_mm: Int, rows: List<Row> }
 pub data Outcome is Json { reprints: List<Row> }
+pub data Listed<T: Owned> { items: List<T>, next: Text? }
+pub Listed<T: Json + Owned> is Json
 
 // Starts the server, and waits until it says that it's ready.
 pub fn start() -> exec.Child {
@@ -40,4 +50,27 @@ pub fn enter(path: Url, name: Str) -> Person {
   session = api.post_json<Session>(path, json.encode(Login { name, password }))
   api.auth = web.bearer_from_secret(copy session.token, url)
   Person { id: session.id, api }
+}
+
+pub fn Person.cancel(self, order: Str) -> Order {
+  @api.post_json<Order>("/orders/{order}/cancel", "\{}")
+}
+
+data Refusal is Json { error: Text }
+
+// Sends a request that should be refused, and returns the error's code.
+pub fn Person.refusal(self, path: Url, body: Str) -> Text {
+  :response(response) = @api.send(path, web.Request { method: "POST", body: :json(body) })
+    else panic("the server didn't answer")
+  json.decode<Refusal>(response.body).error
+}
+
+// All of the pages of a roll's queue.
+pub fn Person.queue(self, roll: Str) -> List<Row> {
+  var rows = List<Row>(), cursor = ""
+  loop {
+    page = @api.get_json<Listed<Row>>("/rolls/{roll}/queue?limit=200&from={cursor}")
+    rows.extend(page.items)
+    cursor = page.next else return rows
+  }
 }

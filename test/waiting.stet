@@ -2,12 +2,10 @@
 import exec
 import json { Json }
 import web
-import ./serving { Order, Outcome, Person, Print, Roll, Row, Saved, enter, start }
+import ./serving { Listed, Order, Outcome, Person, Print, Roll, Row, Saved, enter, start }
 
 const waiting_rows = 1_000
 const row_mm = 150
-
-data Waiting is Json { items: List<Row> }
 
 fn add_roll(curator: Person, paper: Str, width_mm: Int, length_mm: Int) -> Text {
   curator.api.post_json<Saved>("/rolls", json.encode(Roll { paper, width_mm, length_mm })).id
@@ -68,7 +66,7 @@ fn main() {
     "correction",
     prints: 10 * waiting_rows,
   )
-  if not director.api.get_json<Waiting>("/awaiting-reprint").items.is_empty() {
+  if not director.api.get_json<Listed<Row>>("/awaiting-reprint").items.is_empty() {
     panic("a row still waits")
   }
 
