@@ -8,9 +8,12 @@ import ./layouts { RowView }
 import ./paging { Page, Wanted }
 import ./state { State, database }
 
+// For the routes that call `print_through`, which may have a whole roll's rows to mark.
+pub const printing = http.Options { cpu: 60s }
+
 pub fn add_routes(edit router: http.Router<Text>) {
   router.read("GET /rolls/:id/queue", list)
-  router.with(http.Options { cpu: 3s }, group => group.write("POST /rows/:id/print", print))
+  router.with(printing, group => group.write("POST /rows/:id/print", print))
 }
 
 // Later rows have later ids. Pages go by those, so none is missed if rows move between two pages.

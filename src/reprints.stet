@@ -18,10 +18,8 @@ pub const bringing_paper = http.Options { cpu: 60s }
 
 pub fn add_routes(edit router: http.Router<Text>) {
   router.read("GET /awaiting-reprint", list_waiting)
-  router.with(http.Options { cpu: 3s }, group => {
-    group.write("POST /rows/:id/spoil", spoil)
-    group.write("POST /rows/:id/reprint", retry)
-  })
+  router.with(queue.printing, group => group.write("POST /rows/:id/spoil", spoil))
+  router.with(http.Options { cpu: 3s }, group => group.write("POST /rows/:id/reprint", retry))
 }
 
 // Returns none if the row can't be recorded as spoiled by this cause. Blame that was put on the

@@ -52,6 +52,10 @@ pub fn enter(path: Url, name: Str) -> Person {
   Person { id: session.id, api }
 }
 
+pub fn Person.with_key(self, key: Str) -> Person {
+  Person { id: @id, api: web.Client { ..@api, headers: [("idempotency-key", key)] } }
+}
+
 pub fn Person.cancel(self, order: Str) -> Order {
   @api.post_json<Order>("/orders/{order}/cancel", "\{}")
 }

@@ -13,7 +13,7 @@ fn add_roll(curator: Person, paper: Str, width_mm: Int, length_mm: Int) -> Text 
 
 // Sends the request twice with one key, and expects the same reprints of that many prints.
 fn bring(curator: Person, method: Str, path: Url, body: Str, key: Str, prints: Int) {
-  api = web.Client { ..curator.api, headers: [("idempotency-key", key)] }
+  api = curator.with_key(key).api
   request = web.Request { method, body: :json(body) }
   began = Clock.monotonic()
   made = json.decode<Outcome>(api.request(path, request).body).reprints
