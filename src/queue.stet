@@ -38,8 +38,15 @@ fn print(printer: Printer, request: Request, id: Str) -> Response {
 // Marks this row and every earlier one on its roll as printed. Returns the ids of those that
 // weren't already, from the start of the roll.
 pub fn print_through(edit state: State, last_id: Str) -> List<Text> {
+  claim state.has_no_more_paper(old state)
+
   last = error.found(state.rows.get(last_id))
   ids = state.rows.all_with_key(it => it.queue, last.roll).through(last_id).keys()
-  for id in ids { state.mark_printed(id) }
+  for id in ids {
+    invariant state.has_no_more_paper(old state)
+
+    state.mark_printed(id)
+  }
+
   ids
 }

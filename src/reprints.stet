@@ -67,7 +67,9 @@ pub fn make_waiting(edit state: State, edit tx: Tx) -> List<RowView> {
   claim identical(state.allowances, old state.allowances)
   claim identical(state.orders, old state.orders)
   claim if succeeds { state.has_no_reprint_due() }
+  claim if succeeds and (old state).are_reprints_exact() { state.are_reprints_exact() }
   claim if succeeds { only_adds_reprints(old state, state) }
+  claim if succeeds { state.keeps_accounts(old state) }
   claim if succeeds and (old state).is_cut_cleanly() { state.is_cut_cleanly() }
 
   // A long row isn't searched in full, so the planner may find room for it on what a later reprint
@@ -75,14 +77,18 @@ pub fn make_waiting(edit state: State, edit tx: Tx) -> List<RowView> {
   var made = List<Text>()
   loop {
     invariant only_adds_reprints(old state, state)
+    invariant state.keeps_accounts(old state)
     invariant if (old state).is_cut_cleanly() { state.is_cut_cleanly() }
+    invariant if (old state).are_reprints_exact() { state.are_reprints_exact() }
 
     var has_made = false
     waiting = state.rows.all_with_key(it => it.status, Status.awaiting_reprint.name).keys()
     spec at_start = state
     for done, id in waiting {
       invariant only_adds_reprints(old state, state)
+      invariant state.keeps_accounts(old state)
       invariant if (old state).is_cut_cleanly() { state.is_cut_cleanly() }
+      invariant if (old state).are_reprints_exact() { state.are_reprints_exact() }
       invariant if not has_made {
         identical(state, at_start) and every at in 0..done {
           state.rows.row(waiting[at]) is some(row) and state.plan_reprint(row) is none
@@ -121,6 +127,7 @@ fn reprint(edit state: State, edit tx: Tx, id: Str) -> List<Text>? {
   claim if succeeds and (old state).are_reprints_exact() { state.are_reprints_exact() }
   claim if succeeds and (old state).is_cut_cleanly() { state.is_cut_cleanly() }
   claim if succeeds { only_adds_reprints(old state, state) }
+  claim if succeeds { state.keeps_accounts(old state) }
   claim state.has_no_more_paper(old state)
   claim if succeeds and result is none {
     identical(state, old state)
@@ -138,6 +145,7 @@ fn reprint(edit state: State, edit tx: Tx, id: Str) -> List<Text>? {
   state.rows.put(id, row)
   for done, planned in layout {
     invariant only_adds_reprints(old state, state)
+    invariant state.keeps_accounts(old state)
     invariant state.rows.row(id)?.status == :reprinted
     invariant state.has_no_more_paper(old state)
     invariant if (old state).are_reprints_exact() {

@@ -64,13 +64,13 @@ fn stocked(state: State, id: Str, take made: List<RowView>) -> Stocked {
 data NewRoll is Json { paper: PaperName, width_mm: Side, length_mm: RollLength }
 
 fn add(curator: Curator, request: Request, new: NewRoll) -> Response {
-  roll = Roll { paper: paper_type(new.paper), width_mm: new.width_mm, length_mm: new.length_mm }
   database.write(request, curator, (state, tx) => {
     if state.rolls.size() >= max_rolls {
       fail error.conflict("the festival can have {max_rolls} rolls", code: "too_many_rolls")
     }
 
     id = tx.new_id()
+    roll = Roll { paper: paper_type(new.paper), width_mm: new.width_mm, length_mm: new.length_mm }
     state.rolls.insert(id, roll)
     state.reserve_mm += roll.length_mm
     made = reprints.make_waiting(edit state, edit tx)

@@ -1,4 +1,6 @@
 // The stored data, and the rules that every change to it has to pass.
+part lemmas/accounts
+
 import server/saved_state { Tx }
 import server/store
 import ./access { Role }
@@ -86,7 +88,9 @@ fn Row.is_same_cut(self, other: Row) -> Bool {
 }
 
 // Whether the row is on its prints' paper, and within the part of the roll that's counted as used.
-fn Row.lies_on(self, roll: Roll) -> Bool { @strip.suits(roll) and @end_mm() <= roll.used_mm }
+fn Row.lies_on(self, roll: Roll) -> Bool {
+  @strip.suits(roll) and @start_mm < @end_mm() <= roll.used_mm
+}
 
 pub data RowIndexes {
   order: store.Index<Text>,
@@ -156,6 +160,8 @@ pub fn State.cut(edit self, id: Str, planned: PlannedRow, order: Str, reprint_of
 
 // Takes the row at the head of a roll's queue off it.
 pub fn State.mark_printed(edit self, id: Str) {
+  claim if (old self).is_cut_cleanly() { @is_cut_cleanly() }
+
   var row = @row(id), roll = @roll(row.roll)
   if row.is_printed or row.start_mm != roll.printed_mm() {
     panic("a roll is printed from its start")
@@ -181,13 +187,19 @@ pub spec fn State.has_no_reprint_due(self) -> Bool {
   }
 }
 
-// Every row lies on a roll of its prints' paper, and no two rows share any of a roll.
+// Every row lies on a roll of its prints' paper, and no two rows share any of a roll. The printed
+// ones are before its `printed_mm`, and the others after it.
 pub spec fn State.is_cut_cleanly(self) -> Bool {
   on_rolls = every id: Text {
     if @rows.row(id) is some(row) {
       @rolls.row(row.roll) is some(roll)
         and row.strip.width_mm <= roll.width_mm
-        and row.start_mm + row.strip.length_mm <= roll.used_mm <= roll.length_mm
+        and row.start_mm < row.start_mm + row.strip.length_mm <= roll.used_mm <= roll.length_mm
+        and (if row.is_printed {
+          row.start_mm + row.strip.length_mm <= roll.printed_mm()
+        } else {
+          row.start_mm >= roll.printed_mm()
+        })
         and every placed in row.strip.placements { placed.print.paper == roll.paper }
     }
   }
@@ -268,6 +280,65 @@ inline fn are_grants_listed(before: State, after: State) -> Bool {
   each_is_paid and each_is_listed
 }
 
+// Whether each total has followed the rows that it adds up, and nothing was stocked or granted.
+// It's what `rules` needs to know of a step that only cuts reprints or withdraws rows.
+pub spec fn State.keeps_accounts(self, before: State) -> Bool {
+  rolls_stay = every id: Text {
+    (was, now) = (before.rolls.row(id), @rolls.row(id))
+    now?.paper == was?.paper and now?.width_mm == was?.width_mm
+  }
+
+  spent = before.reserve_mm - @reserve_mm
+  promised =
+    @allowances.sum_change(before.allowances, allowance => allowance.left_mm()) else return false
+  rolls_stay
+    and charges_follow_rows(before, self)
+    and queues_follow_rows(before, self)
+    and use_follows_rows(before, self)
+    and reserve_follows_rows(before, self)
+    and @rolls.sum_change(before.rolls, roll => roll.left_mm()) == promised - spent
+    and @rolls.sum_change(before.rolls, roll => roll.length_mm) == 0
+    and @allowances.sum_change(before.allowances, allowance => allowance.granted_mm) == 0
+    and (spent == 0 or (spent > 0 and @reserve_mm >= 0))
+}
+
+fn are_charges_exact(before: State, after: State) -> Bool {
+  after.rows.totals_match(
+    before.rows,
+    key: row => row.order,
+    amount: row => row.charged_mm(),
+    totals: after.orders,
+    totals_before: before.orders,
+    total: order => order.charge_mm,
+  )
+}
+
+fn are_queues_exact(before: State, after: State) -> Bool {
+  after.rows.totals_match(
+    before.rows,
+    key: row => row.roll,
+    amount: row => row.queued_mm(),
+    totals: after.rolls,
+    totals_before: before.rolls,
+    total: roll => roll.queued_mm,
+  )
+}
+
+fn is_use_exact(before: State, after: State) -> Bool {
+  after.rows.totals_match(
+    before.rows,
+    key: row => row.roll,
+    amount: row => row.strip.length_mm,
+    totals: after.rolls,
+    totals_before: before.rolls,
+    total: roll => roll.used_mm,
+  )
+}
+
+fn reprinted_mm(before: State, after: State) -> i128 {
+  after.rows.total_change(before.rows, row => row.reprinted_mm())
+}
+
 // Whether no roll has been added, lengthened or given paper back, and none of a grant has been
 // taken back.
 pub spec fn State.has_no_more_paper(self, before: State) -> Bool {
@@ -335,14 +406,7 @@ pub State is saved_state.Stored {
     grants_add_up = tx.keeps_rule("an exhibitor's grants add up to their allowance", are_listed)
     proved require grants_add_up
 
-    is_order_exact = rows.totals_match(
-      before.rows,
-      key: row => row.order,
-      amount: row => row.charged_mm(),
-      totals: orders,
-      totals_before: before.orders,
-      total: order => order.charge_mm,
-    )
+    is_order_exact = are_charges_exact(before, after)
     charge_is_exact = tx.keeps_rule("an order's charge is the length of its rows", is_order_exact)
     proved require charge_is_exact
 
@@ -384,7 +448,7 @@ pub State is saved_state.Stored {
     proved require only_cancelling_withdraws
 
     // The reserve and reprints.
-    reprinted = rows.total_change(before.rows, row => row.reprinted_mm())
+    reprinted = reprinted_mm(before, after)
     added = rolls.total_change(before.rolls, roll => roll.length_mm)
     granted = allowances.total_change(before.allowances, allowance => allowance.granted_mm)
     is_from_reserve = reserved == added - granted - reprinted
@@ -443,14 +507,7 @@ pub State is saved_state.Stored {
     rolls_stay = tx.keeps_rule("a roll keeps its paper and its width", is_same_roll)
     proved require rolls_stay
 
-    is_queue_exact = rows.totals_match(
-      before.rows,
-      key: row => row.roll,
-      amount: row => row.queued_mm(),
-      totals: rolls,
-      totals_before: before.rolls,
-      total: roll => roll.queued_mm,
-    )
+    is_queue_exact = are_queues_exact(before, after)
     queue_adds_up = tx.keeps_rule("a roll's queue is as long as its unprinted rows", is_queue_exact)
     proved require queue_adds_up
 
@@ -479,14 +536,7 @@ pub State is saved_state.Stored {
 
     tx.guard_rule("a row is cut behind the others, and only moves to close up", is_as_cut)
 
-    is_used_exact = rows.totals_match(
-      before.rows,
-      key: row => row.roll,
-      amount: row => row.strip.length_mm,
-      totals: rolls,
-      totals_before: before.rolls,
-      total: roll => roll.used_mm,
-    )
+    is_used_exact = is_use_exact(before, after)
     used_adds_up = tx.keeps_rule("what's used of a roll is the length of its rows", is_used_exact)
     proved require used_adds_up
 
