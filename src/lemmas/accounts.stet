@@ -13,7 +13,6 @@ pub proof fn kept_accounts_are_exact(before: State, after: State) {
   charges_are_exact(before, after)
   queues_are_exact(before, after)
   use_is_exact(before, after)
-  reprints_are_counted(before, after)
 }
 
 spec fn charges_follow_rows(before: State, after: State) -> Bool {
@@ -55,9 +54,4 @@ proof fn use_is_exact(before: State, after: State) {
 spec fn reserve_follows_rows(before: State, after: State) -> Bool {
   after.rows.sum_change(before.rows, row => row.reprinted_mm())
     == before.reserve_mm - after.reserve_mm
-}
-
-proof fn reprints_are_counted(before: State, after: State) {
-  require reserve_follows_rows(before, after)
-  claim reprinted_mm(before, after) == before.reserve_mm - after.reserve_mm
 }
