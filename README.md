@@ -3,7 +3,8 @@
 An HTTP service that shares a photography festival's printing paper among its exhibitors. A
 photographer sends a ranked list of prints. The service arranges them in rows across the rolls,
 turning them where that helps, accepts as many as the allowance covers, and charges the length of
-the cutting layout that it returns. Rows that the print shop spoils are reprinted from the reserve.
+the cutting layout that it returns. Rows can be cancelled until they're printed, and those that the
+print shop spoils are reprinted from the reserve.
 
 ## Running it
 
@@ -34,6 +35,9 @@ In another shell:
     api $CURATOR /rows/$(echo "$ORDER" | field "['rows'][0]['id']")/spoil '{"cause": "shop"}'
     api $AWA /exhibitors/$AWA_ID    # still has 260 mm left
 
+    api $AWA /orders/$(echo "$ORDER" | field "['id']")/cancel '{}'
+    api $AWA /exhibitors/$AWA_ID    # has 560 mm left, since the second row wasn't printed
+
 ## Routes
 Lengths are whole millimeters. Each role may do what the ones before it can: photographer, printer,
 curator, director. A field with a `?` is optional.
@@ -42,15 +46,18 @@ curator, director. A field with a `?` is optional.
 |-|-|-|
 | `POST /join`, `POST /login` | anyone | Takes `name` and `password`, and returns `id` and `token` |
 | `POST /logout` | photographer | Ends the session |
-| `GET /rolls` | photographer | Lists the rolls, with what's left of each |
+| `GET /rolls` | photographer | Lists the rolls, each with `used_mm`, `printed_mm` and `left_mm` |
 | `POST /orders` | an exhibitor | Takes `prints`, the most important first, each with `paper`, `width_mm`, `height_mm`, `border_mm?` and `title?` |
 | `POST /previews` | an exhibitor | Shows what that order would get now, and charges nothing |
-| `GET /orders/:id` | its owner, printer | Shows `charge_mm`, `rows`, `left_out` and `reprints` |
+| `GET /orders/:id` | its owner, printer | Shows `charge_mm`, `rows`, `left_out`, `reprints` and `cancelled?` |
+| `POST /orders/:id/cancel` | its owner, curator | Withdraws and refunds its unprinted rows, and returns the order |
 | `GET /exhibitors/:id` | its owner, printer | Shows `granted_mm`, `charged_mm` and `left_mm` |
 | `GET /exhibitors/:id/orders`, `…/grants` | its owner, printer | Lists them, from the oldest |
 | `GET /exhibitors`, `GET /reserve` | printer | Shows the allowances, or the reserve |
-| `GET /rolls/:id/rows` | printer | The roll's cutting list |
-| `POST /rows/:id/spoil` | printer | Takes `cause` (`shop` or `photographer`) and `note?`. The shop's are reprinted |
+| `GET /rolls/:id/rows` | printer | The roll's cutting list, printed or not |
+| `GET /rolls/:id/queue` | printer | The roll's unprinted rows, from its start |
+| `POST /rows/:id/print` | printer | Marks it and every earlier row on its roll as printed, and returns the newly marked `rows` |
+| `POST /rows/:id/spoil` | printer | Takes `cause` (`shop` or `photographer`) and `note?`, and marks rows as printing does. The shop's are reprinted |
 | `GET /awaiting-reprint` | printer | Lists the spoiled rows that there wasn't paper for |
 | `POST /rows/:id/reprint` | printer | Tries one of those again |
 | `POST /rolls` | curator | Takes `paper`, `width_mm` and `length_mm`, and adds the length to the reserve |
@@ -63,20 +70,33 @@ cut, `x_mm` from the left edge, and takes `across_mm` by `along_mm` with its bor
 out as `over_allowance`, `out_of_paper`, `too_wide` or `unknown_paper`. If all of them are, the order
 gets 409 `nothing_fits`.
 
-Waiting reprints have first call on paper. Adding a roll, correcting one to a greater length and a
-negative grant each make every waiting reprint that can then be made, of any paper type, and are
-saved with those reprints or not at all. Rows are tried in the order of `GET /awaiting-reprint`. One
-that still can't be made keeps waiting, and doesn't hold up those after it. Nothing is set aside for
-it, so an order or a grant may take the paper that's left. The replies of those three routes have the
-new rows in `reprints`, in the order made, and show a roll as it is after them.
+A saved row has `is_printed`, and a roll's `printed_mm` is where its last printed row ends. The
+printer marks rows just before they go to the machine, and should print from that reply, since until
+then a row may move or be withdrawn. Rows that were saved before there was a queue count as printed.
+
+Cancelling withdraws all of an order's unprinted rows except reprints, or gets 409 `nothing_to_cancel`.
+Their ids then get 404, and their prints join `left_out` as `cancelled`, in rank order. Their length
+goes back to the owner's allowance and to the rolls, where later rows close up. The order stays listed,
+and its `cancelled` has `recorded_by` and `at`.
+
+Waiting reprints have first call on paper. Adding a roll, correcting one to a greater length, a
+negative grant and cancelling each make every waiting reprint that can then be made, of any paper
+type, and are saved with those reprints or not at all. Rows are tried in the order of
+`GET /awaiting-reprint`. One that still can't be made keeps waiting, and doesn't hold up those after
+it. Nothing is set aside for it, so an order or a grant may take the paper that's left. The replies of
+the first three have the new rows in `reprints`, in the order made, and show a roll as it is after
+them. Cancelling shows only that order's.
 
 Lists other than the rolls come in pages: pass `limit`, and the last page's `next` as `from`. Send an
-`idempotency-key` header with an order, a roll or a grant, and a retry within a day isn't done twice.
+`idempotency-key` header with an order, a cancel, a print, a roll or a grant, and a retry within a day
+gets the first reply and isn't done twice. If that reply was over 16 MiB, as for printing some 30,000
+rows at once, the retry gets 409 `already_done`.
 
-The limits are 1,000 rolls, 200 prints in an order, 1,000 orders for each exhibitor, 100 m for a
-side, 10 m for a border, and 10 km for a roll or a grant. A title may have 200 bytes, and a note
-1,000. A paper's name may have 80 characters (Unicode code points), counted as `GET /rolls` shows it:
-in lower case, and without spaces at either end. A few letters become two there, as "ß" becomes "ss".
+The limits are 1,000 rolls, 200 prints in an order, 1,000 orders for each exhibitor (counting cancelled
+ones), 100 m for a side, 10 m for a border, and 10 km for a roll or a grant. A title may have 200
+bytes, and a note 1,000. A paper's name may have 80 characters (Unicode code points), counted as
+`GET /rolls` shows it: in lower case, and without spaces at either end. A few letters become two
+there, as "ß" becomes "ss".
 
 ## How good the layouts are
 If an order has up to ten prints on each paper, the service searches every arrangement, so the charge
@@ -91,24 +111,32 @@ Bringing paper while 1,000 rows of ten prints wait takes about half a second. It
 each had to be laid out again on a thousand nearly finished rolls, and none quite fitted. Other
 requests may wait for it, and after 60 s it's refused and saves nothing.
 
+Cancelling with 1,000 rows of ten prints behind takes about 50 ms, and printing them about 0.1 s. With
+100,000 rows of one print, each takes 3 or 4 s. With 200,000, cancelling, printing and spoiling get 413
+and save nothing, since one change can't hold that many. The printer can still mark them in parts.
+
 ## What's proved, and what isn't
 ### Proved of the saved data, whichever route changes it
 - No two prints overlap, in a row or between rows. Each lies within a roll of its own paper type.
   This rests on the first of the checks below, and not on the planner.
+- A roll's `used_mm` is the length of its rows. The printed ones lie before its `printed_mm`, and the
+  others after it. This rests on the second of those checks.
+- A row begins unprinted. Once it's printed it stays so, and never moves or is withdrawn.
 - A roll's paper type and width never change.
 - An order's charge is the length of its rows, not counting reprints, and no row is longer than its
   longest print.
-- An allowance is charged for its owner's orders and nothing else. An order is never changed.
+- An allowance is charged for its owner's orders and nothing else. An order only changes as it's
+  cancelled, which happens at most once. Only then does it lose rows, and it never loses a reprint.
 - An exhibitor's grants add up to their `granted_mm`. A grant is never changed.
 - A row is owed a reprint just when the shop is blamed for it, and is reprinted at most once. A row
   that's blamed on the photographer isn't reprinted unless the shop takes the blame.
 - A row that's marked `reprinted` has had each of its prints cut again, once, and no others. Nothing
   is cut to replace any other row.
 - A reprint's length comes out of the reserve. A change that makes one charges nobody, and only moves
-  an allowance by a negative grant that's listed with it.
-- After a change that adds a roll, lengthens one or takes back some of a grant, no row is left waiting
-  that the printer could get by asking. Both use the same planner, and that it finds the room is only
-  tested.
+  an allowance by a negative grant that's listed with it, or by a refund.
+- After a change that adds a roll, lengthens one, lowers its `used_mm` or takes back some of a grant,
+  no row is left waiting that the printer could get by asking. Both use the same planner, and that it
+  finds the room is only tested.
 - Grants and reprints never take the reserve below zero, and what's left on the rolls always equals
   the reserve plus what's left of the allowances.
 
@@ -127,16 +155,29 @@ checked again. The proofs trust the library's store.
 These are proofs of each step. The few lines of a route that join the steps are only tested. A planner
 that left out every print would also pass them, so which prints are accepted is only tested.
 
+### Proved of cancelling, up to where waiting reprints are made
+- It withdraws all of the order's unprinted rows except reprints, and no others. Of any other row, only
+  the `start_mm` can change.
+- The order's charge and its owner's fall by just the withdrawn length, and each roll gets back what
+  was withdrawn from it. The reserve and every other order and allowance stay as they were.
+- Each withdrawn print joins those that are left out, once.
+
+That a cancel is accepted when there's something to withdraw is only tested.
+
 ### Proved of privacy
-A photographer who asks for someone else's order, or their list of orders, gets the same refusal as
-from a service with no data at all. That covers `GET /orders/:id` and `GET /exhibitors/:id/orders`,
-given the right caller, and says nothing of how long a reply takes. It's no secret how much paper an
-order took, since every member can see what's left of each roll.
+A photographer who asks for someone else's order or their list of orders, or tries to cancel one, gets
+the same refusal as from a service with no data at all. That covers `GET /orders/:id`,
+`GET /exhibitors/:id/orders` and `POST /orders/:id/cancel`, given the right caller, and says nothing of
+how long a reply takes. It's no secret how much paper an order took, since every member can see what's
+left of each roll.
 
 ### Checked on every change, which is refused if a check fails
-- The planner's rows fit their rolls. A row is cut from new paper, and stays as it was cut.
+- The planner's rows fit their rolls. A row is cut behind the others, and keeps its prints and its roll.
+- A roll is printed from its start. Its rows lie end to end in the order that they were cut, and only
+  move toward its start. So nobody loses their place in the queue.
 - A reprint belongs to the spoiled row's order.
-- Only staff record spoiled rows, and only curators stock and grant.
+- Only staff record printed and spoiled rows, and only curators stock and grant. Only its owner or a
+  curator cancels an order.
 
 ### Only tested
 - That the charge is the least possible, and that each print is accepted if there's room for it. Lists
@@ -148,10 +189,14 @@ order took, since every member can see what's left of each roll.
 - That a valid request is accepted, and that a reprint is made when there's paper for it.
 - That waiting rows are tried in order, that the reply lists their reprints, that a grant is saved at
   the length that was sent, and that a request which brings no paper makes no waiting reprint.
+- That printing or spoiling a row marks it and stops there, and that the queue lists just the unprinted
+  rows. Runs of orders, prints, spoils and cancels are compared with a plain model.
+- That a withdrawn print's reason is `cancelled`, and that `left_out` is in rank order.
+- That rows saved before there was a queue count as printed, on data that such a release wrote.
 - That a paper's name is accepted as `GET /rolls` shows it, and means the same paper.
 - Signing in, reading and writing JSON, paging, and the replies other than an order. This includes
   that the cause that's saved for a spoiled row is the one that the printer sent.
 - The rest of privacy: that a photographer's own list has only their orders, that they can't see
   another's allowance or grants, and that no reply to them depends on the prints in another's order,
   apart from the paper that those took.
-- That nothing is lost or charged twice through crashes, disk faults, retries and simultaneous calls.
+- That nothing is lost, or charged or refunded twice, through crashes, disk faults, retries and simultaneous calls.

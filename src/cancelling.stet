@@ -60,6 +60,7 @@ fn withdraw_order(edit state: State, id: Str, cancelled: Cancellation) {
     }
   }
 
+  // An order that's cancelled has no such rolls, but a proof of the rules starts from any rows.
   rolls = rolls_to_cancel_on(state, id)
   if rolls.is_empty() or state.orders.get(id)?.cancelled is not none {
     fail error.conflict("the order has no unprinted row but reprints", code: "nothing_to_cancel")
