@@ -1,5 +1,15 @@
 # Notes
 
+## Open questions
+Each has the answer that the program gives today.
+
+- **Can a roll be made narrower than a row that's on it?** No, that gets 409 `already_used`. The ticket
+  on widths allows any width and moves no row, but such a row would run off the side, against rule 1.
+  An unprinted row can be cancelled first. A printed row or a reprint can't, so a roll that has one
+  which is too wide still has to be written off and entered again. Should printed rows be let off?
+- **Does widening a roll bring paper?** Yes, so it makes the waiting reprints, and its reply lists them.
+  Otherwise an order could take the room first, against rule 10.
+
 ## Rules that must always hold
 1. No print overlaps another, or runs off the side or the end of its roll.
 2. Each print comes out at the size, with the border and on the paper that I asked for. It's either
@@ -23,6 +33,10 @@
 12. Cancelling gives me back exactly the length of the rows that were withdrawn, once, and puts just
     that paper back on the rolls. What I'm still charged is the length of the layout that I still have.
 13. Someone else's cancelling never costs me a print, a millimeter or my place in the queue.
+14. Correcting a roll's width moves none of my rows or prints, and changes neither my charge nor my
+    allowance.
+15. My next order is laid out on the corrected width.
+16. Only a curator changes a roll's width.
 
 ## Other rules
 ### People
@@ -44,6 +58,8 @@
   reserve can't cover it. A negative grant corrects a mistake, and can only take back what's unspent.
 - Correcting a roll's length moves the reserve by as much, even below zero. Allowances stay as they
   are, and grants and reprints wait until the reserve covers them.
+- Correcting a roll's width doesn't lay its rows out again, or try the prints that were left out. A
+  photographer who wants the better layout can cancel and order again.
 
 ### Orders
 - A print that doesn't fit is left out, and the ones below it are still tried. A photographer who
@@ -73,7 +89,7 @@
 - A reprint is a copy of the spoiled row if a roll holds that, and is otherwise laid out again. It has
   all of the row's prints or none.
 - If the reserve or the rolls can't cover a reprint, the row is still recorded as spoiled, and waits.
-- Waiting reprints have first call on paper that's brought by adding a roll, lengthening one, a
-  negative grant or cancelling. That request makes them, in the order that they're listed, and is
-  saved with them or not at all. They go at the end of the queue. A row that still can't be made holds
-  up no other, and nothing is set aside for it.
+- Waiting reprints have first call on paper that's brought by adding a roll, lengthening or widening
+  one, a negative grant or cancelling. That request makes them, in the order that they're listed, and
+  is saved with them or not at all. They go at the end of the queue. A row that still can't be made
+  holds up no other, and nothing is set aside for it.
