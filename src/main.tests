@@ -33,6 +33,7 @@ fn set_up_photographer(name: Str) -> Customer {
   }
 
   _ = director.correct_roll(roll, 10_000)
+  _ = director.correct_width(roll, 620)
   _ = director.grant(photographer, 1_210)
 
   // The printer asks for one reprint and gets it, and another is left waiting.

@@ -19,6 +19,7 @@ pub fn add_routes(edit router: http.Router<Text>) {
   router.with(reprints.bringing_paper, group => {
     group.write("POST /rolls", add)
     group.write("PUT /rolls/:id/length", correct_length)
+    group.write("PUT /rolls/:id/width", correct_width)
   })
 }
 
@@ -96,6 +97,29 @@ fn correct_length(curator: Curator, request: Request, id: Str, new: NewLength) -
     made = if added_mm > 0 { reprints.make_waiting(edit state, edit tx) } else { List<RowView>() }
     http.json_of(200, stocked(state, id, made))
   })
+}
+
+data NewWidth is Json { width_mm: Side }
+
+fn correct_width(curator: Curator, request: Request, id: Str, new: NewWidth) -> Response {
+  database.write(request, curator, (state, _) => {
+    set_width(edit state, id, new.width_mm)
+    http.json_of(200, stocked(state, id, []))
+  })
+}
+
+// The roll's rows stay as they were cut, so it can't be made narrower than any of them.
+fn set_width(edit state: State, id: Str, width_mm: Side) {
+  var roll = error.found(state.rolls.get(id))
+  if width_mm < roll.width_mm {
+    widest_mm = state.widest_row_mm(id)
+    if width_mm < widest_mm {
+      fail error.conflict("a row already takes {widest_mm} mm across it", code: "already_used")
+    }
+  }
+
+  roll.width_mm = width_mm
+  state.rolls.put(id, roll)
 }
 
 // The printer's cutting list, from the start of the roll, since later rows have later ids.

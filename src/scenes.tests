@@ -76,6 +76,10 @@ pub fn Person.correct_roll(self, roll: Str, length_mm: Int) -> Reply {
   @client.put("/rolls/{roll}/length", json.object().put("length_mm", length_mm).finish())
 }
 
+pub fn Person.correct_width(self, roll: Str, width_mm: Int) -> Reply {
+  @client.put("/rolls/{roll}/width", json.object().put("width_mm", width_mm).finish())
+}
+
 pub fn Person.spoil(self, row: Str, cause: Str) -> Reply {
   @client.post(
     "/rows/{row}/spoil",

@@ -128,6 +128,16 @@ pub const database = saved_state.Database<State>.new()
 pub fn State.roll(self, id: Str) -> Roll { @rolls.get(id) else panic("a roll is never removed") }
 pub fn State.row(self, id: Str) -> Row { @rows.get(id) else panic("the row hasn't been withdrawn") }
 
+// It's 0 for a roll that has no rows.
+pub fn State.widest_row_mm(self, roll: Str) -> Int {
+  var widest_mm = 0
+  for entry in @rows.all_with_key(it => it.roll, roll) {
+    widest_mm = max(widest_mm, entry.value().strip.width_mm)
+  }
+
+  widest_mm
+}
+
 // Takes the next stretch of a roll for a row. The caller pays for it. If the planner has proposed
 // a row that doesn't fit, this panics, and so nothing is saved.
 pub fn State.cut(edit self, id: Str, planned: PlannedRow, order: Str, reprint_of: Text? = none) {
@@ -500,12 +510,17 @@ pub State is saved_state.Stored {
     tx.guard_rule("a reprint has the spoiled row's prints, and belongs to its order", is_whole)
 
     // Where rows lie.
-    is_same_roll = rolls.all_changes(before.rolls, (_, was, now) => {
-      was is none or (was?.paper == now?.paper and was?.width_mm == now?.width_mm)
+    is_same_roll =
+      rolls.all_changes(before.rolls, (_, was, now) => was is none or was?.paper == now?.paper)
+    rolls_stay = tx.keeps_rule("a roll keeps its paper", is_same_roll)
+    proved require rolls_stay
+
+    is_wide_enough = rolls.all_changes(before.rolls, (id, was, now) => {
+      (some(earlier), some(roll)) = (was, now) else return true
+      roll.width_mm >= earlier.width_mm or roll.width_mm >= after.widest_row_mm(id)
     })
 
-    rolls_stay = tx.keeps_rule("a roll keeps its paper and its width", is_same_roll)
-    proved require rolls_stay
+    tx.guard_rule("a roll is never made narrower than its rows", is_wide_enough)
 
     is_queue_exact = are_queues_exact(before, after)
     queue_adds_up = tx.keeps_rule("a roll's queue is as long as its unprinted rows", is_queue_exact)
@@ -576,11 +591,11 @@ pub State is saved_state.Stored {
       orders.all_old_rows(before.orders, order => is_curator or order.exhibitor == tx.user_id)
     tx.guard_rule("only its owner or a curator cancels an order", only_owners_cancel)
 
-    only_curators_stock = rolls.all_changes(
-      before.rolls,
-      (_, was, now) => is_curator or was?.length_mm == now?.length_mm,
-    )
-    tx.guard_rule("only a curator adds a roll or corrects its length", only_curators_stock)
+    only_curators_stock = rolls.all_changes(before.rolls, (_, was, now) => {
+      is_curator or (was?.length_mm == now?.length_mm and was?.width_mm == now?.width_mm)
+    })
+
+    tx.guard_rule("only a curator adds a roll or corrects its size", only_curators_stock)
 
     only_curators_grant = allowances.all_changes(
       before.allowances,

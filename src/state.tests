@@ -83,17 +83,34 @@ test "an exhibitor's grants add up to their allowance" {
 test "only a curator adds a roll or changes what's granted" {
   expect broken_by("kadi", :curator, add_roll) is none
   expect broken_by("moussa", :printer, add_roll)
-    == "only a curator adds a roll or corrects its length"
+    == "only a curator adds a roll or corrects its size"
   expect broken_by("moussa", :printer, state => grant(edit state, -1))
     == "only a curator changes what's granted"
 }
 
-test "a roll keeps its paper and its width" {
-  (paper, width_mm) = each(("gloss", 610), ("matte", 611))
-  roll = Roll { paper, width_mm, length_mm: 1_000 }
+test "a roll keeps its paper" {
+  roll = Roll { paper: "gloss", width_mm: 610, length_mm: 1_000 }
   role = each(Role.photographer, :curator)
-  expect broken_by("awa", role, state => state.rolls.put("roll", roll))
-    == "a roll keeps its paper and its width"
+  expect broken_by("awa", role, state => state.rolls.put("roll", roll)) == "a roll keeps its paper"
+}
+
+fn set_width(edit state: State, width_mm: Side) {
+  _ = state.rolls.update("roll", roll => { roll.width_mm = width_mm })
+}
+
+test "only a curator changes a roll's width" {
+  width_mm: Side = each(609, 611)
+  role = each(Role.photographer, :printer)
+  expect broken_by("kadi", :curator, state => set_width(edit state, width_mm)) is none
+  expect broken_by("awa", role, state => set_width(edit state, width_mm))
+    == "only a curator adds a roll or corrects its size"
+}
+
+test "a roll is never made narrower than its rows" {
+  before = ordered_and_marked(each(Status.good, :awaiting_reprint), :shop)
+  expect broken_by("kadi", :curator, state => set_width(edit state, 400), before) is none
+  expect broken_by("kadi", :curator, state => set_width(edit state, 399), before)
+    == "a roll is never made narrower than its rows"
 }
 
 fn print(rank: Int, width_mm: Side = 200) -> Print {

@@ -1,0 +1,174 @@
+// Correcting a roll's width.
+import server/scenarios { Reply, kill, start }
+import ./scenes { Person, column, exhibitor, hire, list_of, with_server }
+
+with scenarios
+
+// One rag roll was entered as 610 wide and 3,000 long. Awa has 2,000, so the reserve is 1,000.
+data Shop { curator: Person, awa: Person, rag: Text }
+
+fn open_shop() -> Shop {
+  curator = hire("kadi", "curator")
+  rag = curator.add_roll("rag", 610, 3_000).text_at("id")
+  Shop { curator, awa: exhibitor("awa", 2_000), rag }
+}
+
+fn Shop.correct(self, width_mm: Int) -> Reply { @curator.correct_width(@rag, width_mm) }
+fn Shop.order(self, sizes: [(Int, Int)]) -> Reply { @awa.order(sizes, "rag") }
+fn Shop.rolls(self) -> Reply { @awa.client.get("/rolls") }
+fn Shop.queue(self) -> Reply { @curator.client.get("/rolls/{@rag}/queue") }
+
+fn Shop.preview(self, sizes: [(Int, Int)]) -> Reply {
+  @awa.client.post("/previews", list_of(sizes, "rag"))
+}
+
+fn Shop.is_unchanged(self, order: Reply) -> Bool {
+  @awa.client.get("/orders/{order.text_at("id")}").body == order.body
+}
+
+const pair: List<(Int, Int)> = [(500, 700), (500, 700)]
+
+test "a wider roll holds two prints in one row" {
+  with_server(() => {
+    shop = open_shop()
+    narrow = shop.preview(pair)
+    expect narrow.int_at("rows.size") == 2 and narrow.int_at("charge_mm") == 1_400
+
+    corrected = shop.correct(1_118)
+    expect corrected.status() == 200 and corrected.text_at("id") == shop.rag
+    expect corrected.text_at("paper") == "rag" and corrected.int_at("width_mm") == 1_118
+    expect corrected.int_at("length_mm") == 3_000 and corrected.int_at("used_mm") == 0
+    expect corrected.json_at("reprints") == "[]"
+    expect corrected.body == shop.curator.correct_roll(shop.rag, 3_000).body
+
+    wide = shop.preview(pair)
+    expect wide.int_at("rows.size") == 1 and wide.int_at("charge_mm") == 700
+    expect shop.curator.reserve_mm() == 1_000
+  })
+}
+
+test "a print that was too wide can be ordered on the wider roll" {
+  with_server(() => {
+    shop = open_shop()
+    refused = shop.order([(800, 900)])
+    expect refused.status() == 409 and refused.text_at("error") == "nothing_fits"
+    expect refused.text_at("left_out.0.reason") == "too_wide"
+
+    _ = shop.correct(1_118)
+    order = shop.order([(800, 900)])
+    expect order.status() == 201 and order.int_at("charge_mm") == 800
+    expect order.json_at("rows.0.prints.0.is_turned") == "true"
+  })
+}
+
+test "an order keeps its layout on a wider roll, until it's cancelled and placed again" {
+  with_server(() => {
+    shop = open_shop()
+    order = shop.order(pair)
+    queue = shop.queue()
+    expect order.int_at("charge_mm") == 1_400 and column(queue, "items", "start_mm") == ["0", "700"]
+
+    expect shop.correct(1_118).status() == 200
+    expect shop.is_unchanged(order) and shop.queue().body == queue.body
+    expect shop.awa.left_mm() == 600
+
+    _ = shop.awa.cancel(order.text_at("id"))
+    again = shop.order(pair)
+    expect column(again, "rows", "start_mm") == ["0"] and again.int_at("charge_mm") == 700
+
+    kill()
+    start([])
+    rolls = shop.rolls()
+    expect rolls.int_at("items.0.width_mm") == 1_118 and rolls.int_at("items.0.used_mm") == 700
+  })
+}
+
+test "a print that was left out isn't tried again" {
+  with_server(() => {
+    shop = open_shop()
+    order = shop.order([(800, 900), (500, 700)])
+    expect column(order, "left_out", "reason") == ["too_wide"]
+    expect shop.correct(1_118).status() == 200 and shop.is_unchanged(order)
+  })
+}
+
+test "a narrower roll keeps its rows, and later ones are laid out for it" {
+  with_server(() => {
+    shop = open_shop()
+    order = shop.order([(400, 700)])
+    expect order.int_at("rows.0.prints.0.across_mm") == 400 and order.int_at("charge_mm") == 700
+    expect shop.preview([(400, 600)]).int_at("charge_mm") == 400
+
+    expect shop.correct(430).status() == 200 and shop.is_unchanged(order)
+    expect shop.preview([(600, 500)]).text_at("left_out.0.reason") == "too_wide"
+    later = shop.order([(400, 600)])
+    expect later.int_at("rows.0.start_mm") == 700 and later.int_at("charge_mm") == 600
+  })
+}
+
+test "a row goes on the roll that's now the narrowest" {
+  with_server(() => {
+    shop = open_shop()
+    second = shop.curator.add_roll("rag", 900, 3_000).text_at("id")
+    expect column(shop.preview([(600, 500)]), "rows", "roll") == [shop.rag]
+    _ = shop.correct(1_118)
+    expect column(shop.preview([(600, 500)]), "rows", "roll") == [second]
+  })
+}
+
+test "only a curator corrects a width, to one that a new roll could have" {
+  with_server(() => {
+    shop = open_shop()
+    at_start = shop.rolls()
+    for person in [shop.awa, hire("moussa", "printer")] {
+      expect person.correct_width(shop.rag, 1_118).status() == 403
+    }
+
+    expect shop.curator.correct_width("nothing", 1_118).status() == 404
+    for body in [`{"width_mm":0}`, `{"width_mm":100001}`, `{"width_mm":610.5}`, `{}`] {
+      expect shop.curator.client.put("/rolls/{shop.rag}/width", body).status() == 400
+    }
+
+    expect shop.correct(610).status() == 200
+    expect shop.rolls().body == at_start.body
+
+    for width_mm in [1, 100_000] { expect shop.correct(width_mm).int_at("width_mm") == width_mm }
+  })
+}
+
+test "a roll can't be made narrower than its widest row, whether or not that's printed" {
+  with_server(() => {
+    shop = open_shop()
+
+    // The middle row is two prints that each take 250 across with their borders.
+    print = `{"paper":"rag","width_mm":230,"height_mm":680,"border_mm":10}`
+    _ = shop.order([(100, 100)])
+    order = shop.awa.client.post("/orders", "\{\"prints\":[{print},{print}]}")
+    _ = shop.order([(100, 100)])
+    row = order.text_at("rows.0.id")
+    match each(0..3) {
+      0 => {}
+      1 => expect shop.curator.print(row).status() == 200
+      else => expect shop.curator.spoil(row, "photographer").status() == 200
+    }
+
+    before = shop.rolls()
+    refused = shop.correct(499)
+    expect refused.status() == 409 and refused.text_at("error") == "already_used"
+    expect shop.rolls().body == before.body
+    expect shop.correct(500).int_at("width_mm") == 500
+  })
+}
+
+test "neither a withdrawn row nor one on another roll keeps a roll wide" {
+  with_server(() => {
+    shop = open_shop()
+    _ = shop.curator.add_roll("rag", 900, 3_000)
+    expect shop.order([(800, 900)]).status() == 201
+    order = shop.order([(600, 500)])
+    expect shop.correct(430).status() == 409
+
+    _ = shop.awa.cancel(order.text_at("id"))
+    expect shop.correct(430).status() == 200
+  })
+}
