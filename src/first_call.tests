@@ -98,6 +98,39 @@ test "a roll that's corrected to a greater length goes to the waiting reprints" 
   })
 }
 
+// Awa's rows are 600 across, so a roll of 300 holds neither until it's widened.
+fn Shop.add_narrow_roll(self) -> Text {
+  narrow = @director.add_roll("rag", 300, 1_000).text_at("id")
+  @expect_left([@a, @b], reserve_mm: 1_000)
+  narrow
+}
+
+test "a roll that's corrected to a greater width goes to the waiting reprints" {
+  with_server(() => {
+    shop = open_shop()
+    corrected = shop.director.correct_width(shop.add_narrow_roll(), 610)
+    expect shop.modibo.order([(600, 700)], "rag").text_at("left_out.0.reason") == "out_of_paper"
+
+    expect corrected.status() == 200 and corrected.int_at("used_mm") == 900
+    expect column(corrected, "reprints", "reprint_of") == [shop.a, shop.b]
+    expect column(corrected, "reprints", "start_mm") == ["0", "500"]
+    shop.expect_left([], reserve_mm: 100)
+  })
+}
+
+test "a reprint is laid out again for a roll's corrected width" {
+  with_server(() => {
+    shop = open_shop()
+    narrow = shop.add_narrow_roll()
+    expect shop.director.correct_width(narrow, 399).json_at("reprints") == "[]"
+
+    corrected = shop.director.correct_width(narrow, 400)
+    expect column(corrected, "reprints", "reprint_of") == [shop.b]
+    expect corrected.int_at("reprints.0.prints.0.across_mm") == 400
+    shop.expect_left([shop.a], reserve_mm: 400)
+  })
+}
+
 test "a negative grant goes to the waiting reprints, once however often it's sent" {
   with_server(() => {
     shop = open_shop()
@@ -149,6 +182,8 @@ test "a row that could be made waits for a request that brings paper, of whateve
     for reply in [
       director.correct_roll(row.stub, 0),
       director.correct_roll(gloss, 1_000),
+      director.correct_width(gloss, 610),
+      director.correct_width(gloss, 600),
       director.grant(awa, 100),
     ] {
       expect reply.json_at("reprints") == "[]"
@@ -160,9 +195,10 @@ test "a row that could be made waits for a request that brings paper, of whateve
     expect awa.add_roll("rag", 610, 1_000).status() == 403
     expect director.waiting() == [row.id]
 
-    brought = match each(0..3) {
+    brought = match each(0..4) {
       0 => director.add_roll("gloss", 610, 0)
       1 => director.correct_roll(gloss, 1_001)
+      2 => director.correct_width(gloss, 601)
       else => director.grant(awa, -1)
     }
 

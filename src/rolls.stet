@@ -3,6 +3,7 @@ import error
 import format { Flat }
 import json { Json }
 import server/http { Created, Reply, Request, Response, SignedIn }
+import server/saved_state { Tx }
 import server/verbs { Verbs }
 import ./access { Curator, Printer }
 import ./layouts { RowView }
@@ -102,16 +103,18 @@ fn correct_length(curator: Curator, request: Request, id: Str, new: NewLength) -
 data NewWidth is Json { width_mm: Side }
 
 fn correct_width(curator: Curator, request: Request, id: Str, new: NewWidth) -> Response {
-  database.write(request, curator, (state, _) => {
-    set_width(edit state, id, new.width_mm)
-    http.json_of(200, stocked(state, id, []))
+  database.write(request, curator, (state, tx) => {
+    made = set_width(edit state, edit tx, id, new.width_mm)
+    http.json_of(200, stocked(state, id, made))
   })
 }
 
-// The roll's rows stay as they were cut, so it can't be made narrower than any of them.
-fn set_width(edit state: State, id: Str, width_mm: Side) {
+// The roll's rows stay as they were cut, so it can't be made narrower than any of them. Returns
+// the reprints that a wider roll sets off.
+fn set_width(edit state: State, edit tx: Tx, id: Str, width_mm: Side) -> List<RowView> {
   var roll = error.found(state.rolls.get(id))
-  if width_mm < roll.width_mm {
+  added_mm = width_mm - roll.width_mm
+  if added_mm < 0 {
     widest_mm = state.widest_row_mm(id)
     if width_mm < widest_mm {
       fail error.conflict("a row already takes {widest_mm} mm across it", code: "already_used")
@@ -120,6 +123,7 @@ fn set_width(edit state: State, id: Str, width_mm: Side) {
 
   roll.width_mm = width_mm
   state.rolls.put(id, roll)
+  if added_mm > 0 { reprints.make_waiting(edit state, edit tx) } else { [] }
 }
 
 // The printer's cutting list, from the start of the roll, since later rows have later ids.

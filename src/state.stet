@@ -349,13 +349,14 @@ fn reprinted_mm(before: State, after: State) -> i128 {
   after.rows.total_change(before.rows, row => row.reprinted_mm())
 }
 
-// Whether no roll has been added, lengthened or given paper back, and none of a grant has been
-// taken back.
+// Whether no roll has been added, lengthened, widened or given paper back, and none of a grant has
+// been taken back.
 pub spec fn State.has_no_more_paper(self, before: State) -> Bool {
   no_roll_grows = every id: Text {
     if @rolls.row(id) is some(now) {
       before.rolls.row(id) is some(was)
         and now.length_mm <= was.length_mm
+        and now.width_mm <= was.width_mm
         and now.used_mm >= was.used_mm
     }
   }
