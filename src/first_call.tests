@@ -241,3 +241,38 @@ test "whatever fails, paper and its reprints are saved together, and a retry mak
     shop.expect_left([], reserve_mm: 100)
   })
 }
+
+test "an order can't come between a wider roll and its reprints" {
+  with_server(() => {
+    shop = open_shop()
+    narrow = shop.add_narrow_roll()
+    statuses = simulate(only: [], () => tasks.map_index(2, at => match at {
+      0 => shop.director.correct_width(narrow, 610).status()
+      else => shop.modibo.order([(600, 700)], "rag").status()
+    }))
+
+    expect statuses == [200, 409]
+    shop.expect_left([], reserve_mm: 100)
+  })
+}
+
+test "whatever fails, a width and its reprints are saved together, and a retry makes them once" {
+  with_server(() => {
+    shop = open_shop()
+    narrow = shop.add_narrow_roll()
+    director = shop.director.with_key("wider")
+    first = simulate(() => director.correct_width(narrow, 610))
+    power_loss()
+    start([])
+
+    if shop.director.client.get("/rolls").int_at("items.2.width_mm") == 610 {
+      shop.expect_left([], reserve_mm: 100)
+    } else {
+      expect first.end is not :status(200)
+      shop.expect_left([shop.a, shop.b], reserve_mm: 1_000)
+    }
+
+    expect column(director.correct_width(narrow, 610), "reprints", "reprint_of") == [shop.a, shop.b]
+    shop.expect_left([], reserve_mm: 100)
+  })
+}

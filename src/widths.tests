@@ -1,4 +1,5 @@
 // Correcting a roll's width.
+import tasks
 import server/scenarios { Reply, kill, start }
 import ./scenes { Person, column, exhibitor, hire, list_of, with_server }
 
@@ -170,5 +171,20 @@ test "neither a withdrawn row nor one on another roll keeps a roll wide" {
 
     _ = shop.awa.cancel(order.text_at("id"))
     expect shop.correct(430).status() == 200
+  })
+}
+
+test "if an order races a narrowing, one of them is refused" {
+  with_server(() => {
+    shop = open_shop()
+    statuses = simulate(only: [], () => tasks.map_index(2, at => match at {
+      0 => shop.order([(600, 500)]).status()
+      else => shop.correct(430).status()
+    }))
+
+    rolls = shop.rolls()
+    saved = (rolls.int_at("items.0.width_mm"), rolls.int_at("items.0.used_mm"))
+    expect (statuses == [201, 409] and saved == (610, 500))
+      or (statuses == [409, 200] and saved == (430, 0))
   })
 }
