@@ -1,5 +1,5 @@
-// Compares the server with a plain model of printing, spoiling and cancelling. Each print takes its
-// roll's whole width, and so is a row of its own.
+// Compares the server with a plain model of printing, spoiling, cancelling and correcting widths.
+// Each print takes its roll's whole width when it's ordered, and so is a row of its own.
 import json { Json }
 import random
 import server/scenarios
@@ -15,6 +15,7 @@ const share_mm = 3_000
 data Row {
   roll: Int,
   order: Int,
+  width_mm: Int,
   length_mm: Int,
   is_reprint: Bool = false,
   is_printed: Bool = false,
@@ -23,7 +24,12 @@ data Row {
 }
 
 // `rows` is in the order that they were cut, and `owners` has each order's.
-data Model { rows: List<Row> = [], owners: List<Int> = [], reserve_mm: Int = 1_500 }
+data Model {
+  rows: List<Row> = [],
+  owners: List<Int> = [],
+  roll_widths: List<Int> = [610, 610],
+  reserve_mm: Int = 1_500,
+}
 
 fn length_of(rows: [Row]) -> Int { rows.sum(row => row.length_mm) }
 fn Model.on(self, roll: Int) -> List<Row> { @rows.filter(row => row.roll == roll) }
@@ -41,10 +47,10 @@ fn Model.print(edit self, last: Int) {
 }
 
 fn Model.try_reprint(edit self, at: Int) {
-  Row { roll, order, length_mm, is_waiting, .. } = @rows[at]
+  Row { roll, order, width_mm, length_mm, is_waiting, .. } = @rows[at]
   if not is_waiting or length_mm > min(@reserve_mm, @room_mm(roll)) { return }
   @rows[at].is_waiting = false
-  @rows.push(Row { roll, order, length_mm, is_reprint: true })
+  @rows.push(Row { roll, order, width_mm, length_mm, is_reprint: true })
   @reserve_mm -= length_mm
 }
 
@@ -65,7 +71,14 @@ fn Model.cancel(edit self, order: Int) -> Bool {
   true
 }
 
-data Wanted is Json { paper: Text, width_mm: Int = 610, height_mm: Int }
+// With one roll of each paper, no row here waits for a wider one.
+fn Model.correct_width(edit self, roll: Int, width_mm: Int) -> Bool {
+  if @on(roll).any(row => row.width_mm > width_mm) { return false }
+  @roll_widths[roll] = width_mm
+  true
+}
+
+data Wanted is Json { paper: Text, width_mm: Int, height_mm: Int }
 data Shown is Json { id: Text, order: Text, start_mm: Int, length_mm: Int, is_printed: Bool }
 data Listed is Json { items: List<Shown> }
 
@@ -86,11 +99,11 @@ fn Shop.order(edit self, edit model: Model, edit rng: random.Rng) {
   model.owners.push(person)
   var prints = List<Wanted>()
   for roll, paper in papers {
-    length_mm = 100 * (1 + rng.below(3))
+    (width_mm, length_mm) = (model.roll_widths[roll], 100 * (1 + rng.below(3)))
     for _ in 0..=rng.below(2) {
       if length_mm > min(model.left_mm(person), model.room_mm(roll)) { break }
-      model.rows.push(Row { roll, order, length_mm })
-      prints.push(Wanted { paper, height_mm: length_mm })
+      model.rows.push(Row { roll, order, width_mm, length_mm })
+      prints.push(Wanted { paper, width_mm, height_mm: length_mm })
     }
   }
 
@@ -100,7 +113,7 @@ fn Shop.order(edit self, edit model: Model, edit rng: random.Rng) {
 }
 
 fn Shop.take_step(edit self, edit model: Model, edit rng: random.Rng) {
-  kind = rng.below(10)
+  kind = rng.below(12)
   if kind < 4 or model.rows.is_empty() { return @order(edit model, edit rng) }
 
   at = rng.below(model.rows.size)
@@ -112,10 +125,14 @@ fn Shop.take_step(edit self, edit model: Model, edit rng: random.Rng) {
   } else if kind < 7 {
     status = @director.spoil(@row_id(model, at / 2), "shop").status()
     expect status == if model.blame_shop(at / 2) { 200 } else { 409 }
-  } else {
+  } else if kind < 10 {
     order = model.rows[at].order
     status = @people[model.owners[order]].cancel(@orders[order]).status()
     expect status == if model.cancel(order) { 200 } else { 409 }
+  } else {
+    (roll, width_mm) = (rng.below(papers.size), 610 + rng.below(4))
+    status = @director.correct_width(@rolls[roll], width_mm).status()
+    expect status == if model.correct_width(roll, width_mm) { 200 } else { 409 }
   }
 }
 
@@ -131,6 +148,7 @@ fn Shop.expect_matches(self, model: Model) {
     }
 
     expect @listed(roll, "queue") == shown.filter(row => not row.is_printed)
+    expect stock.int_at("items.{roll}.width_mm") == model.roll_widths[roll]
     expect stock.int_at("items.{roll}.used_mm") == length_of(rows)
     expect stock.int_at("items.{roll}.printed_mm") == length_of(rows.filter(row => row.is_printed))
   }
@@ -140,7 +158,7 @@ fn Shop.expect_matches(self, model: Model) {
   expect @director.waiting().size == model.rows.count(row => row.is_waiting)
 }
 
-test "printing, spoiling and cancelling agree with a plain model" {
+test "printing, spoiling, cancelling and correcting widths agree with a plain model" {
   set_time_limit(120s)
   seed = each(0..20)
   with_server(() => {
@@ -148,7 +166,7 @@ test "printing, spoiling and cancelling agree with a plain model" {
     rolls = [0, 1].map(at => director.add_roll(papers[at], 610, roll_lengths[at]).text_at("id"))
     people = ["awa", "modibo"].map(name => exhibitor(name, share_mm))
     var shop = Shop { director, people, rolls }, model = Model {}, rng = random.new(seed)
-    for _ in 0..30 {
+    for _ in 0..36 {
       shop.take_step(edit model, edit rng)
       shop.expect_matches(model)
     }
