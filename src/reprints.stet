@@ -105,7 +105,7 @@ pub fn make_waiting(edit state: State, edit tx: Tx) -> List<RowView> {
 
 // Whether waiting rows have been marked as reprinted, new rows replace just those, and every other
 // row is as it was.
-spec fn only_adds_reprints(before: State, after: State) -> Bool {
+pub spec fn only_adds_reprints(before: State, after: State) -> Bool {
   every id: Text {
     match (before.rows.row(id), after.rows.row(id)) {
       (some(was), some(now)) =>

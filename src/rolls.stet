@@ -112,6 +112,15 @@ fn correct_width(curator: Curator, request: Request, id: Str, new: NewWidth) -> 
 // The roll's rows stay as they were cut, so it can't be made narrower than any of them. Returns
 // the reprints that a wider roll sets off.
 fn set_width(edit state: State, edit tx: Tx, id: Str, width_mm: Side) -> List<RowView> {
+  // No row or print moves, and nobody's charge or allowance changes.
+  claim if succeeds { reprints.only_adds_reprints(old state, state) }
+  claim identical(state.orders, old state.orders)
+  claim identical(state.allowances, old state.allowances)
+
+  // This roll has the new width, and nothing else changes of any roll's paper or size.
+  claim if succeeds { state.rolls.row(id)?.width_mm == width_mm }
+  claim if succeeds { only_changes_width(old state, state, id) }
+
   var roll = error.found(state.rolls.get(id))
   added_mm = width_mm - roll.width_mm
   if added_mm < 0 {
@@ -124,6 +133,15 @@ fn set_width(edit state: State, edit tx: Tx, id: Str, width_mm: Side) -> List<Ro
   roll.width_mm = width_mm
   state.rolls.put(id, roll)
   if added_mm > 0 { reprints.make_waiting(edit state, edit tx) } else { [] }
+}
+
+spec fn only_changes_width(before: State, after: State, roll_id: Text) -> Bool {
+  every id: Text {
+    (was, now) = (before.rolls.row(id), after.rolls.row(id))
+    now?.paper == was?.paper
+      and now?.length_mm == was?.length_mm
+      and (id == roll_id or now?.width_mm == was?.width_mm)
+  }
 }
 
 // The printer's cutting list, from the start of the roll, since later rows have later ids.

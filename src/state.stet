@@ -130,6 +130,10 @@ pub fn State.row(self, id: Str) -> Row { @rows.get(id) else panic("the row hasn'
 
 // It's 0 for a roll that has no rows.
 pub fn State.widest_row_mm(self, roll: Str) -> Int {
+  claim every id: Text {
+    if @rows.row(id) is some(row) and row.roll == roll { row.strip.width_mm <= result }
+  }
+
   var widest_mm = 0
   for entry in @rows.all_with_key(it => it.roll, roll) {
     widest_mm = max(widest_mm, entry.value().strip.width_mm)
@@ -295,7 +299,7 @@ inline fn are_grants_listed(before: State, after: State) -> Bool {
 pub spec fn State.keeps_accounts(self, before: State) -> Bool {
   rolls_stay = every id: Text {
     (was, now) = (before.rolls.row(id), @rolls.row(id))
-    now?.paper == was?.paper and now?.width_mm == was?.width_mm
+    now?.paper == was?.paper and now?.width_mm == was?.width_mm and now?.length_mm == was?.length_mm
   }
 
   spent = before.reserve_mm - @reserve_mm
