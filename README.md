@@ -62,6 +62,7 @@ curator, director. A field with a `?` is optional.
 | `POST /rows/:id/reprint` | printer | Tries one of those again |
 | `POST /rolls` | curator | Takes `paper`, `width_mm` and `length_mm`, and adds the length to the reserve |
 | `PUT /rolls/:id/length` | curator | Takes `length_mm`, the roll's corrected whole length |
+| `PUT /rolls/:id/width` | curator | Takes `width_mm`, the roll's corrected width |
 | `POST /exhibitors/:id/grants` | curator | Takes `length_mm` and `note?`, and moves it from the reserve to that member |
 | `GET /members`, `PUT /members/:id/role` | curator | Lists the accounts, or takes a `role` |
 
@@ -79,8 +80,12 @@ Their ids then get 404, and their prints join `left_out` as `cancelled`, in rank
 goes back to the owner's allowance and to the rolls, where later rows close up. The order stays listed,
 and its `cancelled` has `recorded_by` and `at`.
 
-Waiting reprints have first call on paper. Adding a roll, correcting one to a greater length, a
-negative grant and cancelling each make every waiting reprint that can then be made, of any paper
+Once a roll's width is corrected, previews, orders and reprints use the new one. The rows that it
+already has stay as they are, so a width that's less than one of them takes, printed or not, gets 409
+`already_used`.
+
+Waiting reprints have first call on paper. Adding a roll, correcting one to a greater length or width,
+a negative grant and cancelling each make every waiting reprint that can then be made, of any paper
 type, and are saved with those reprints or not at all. Rows are tried in the order of
 `GET /awaiting-reprint`. One that still can't be made keeps waiting, and doesn't hold up those after
 it. Nothing is set aside for it, so an order or a grant may take the paper that's left. The replies of
@@ -114,6 +119,7 @@ requests may wait for it, and after 60 s it's refused and saves nothing.
 Cancelling with 1,000 rows of ten prints behind takes about 50 ms, and printing them about 0.1 s. With
 100,000 rows of one print, each takes 3 or 4 s. With 200,000, cancelling, printing and spoiling get 413
 and save nothing, since one change can't hold that many. The printer can still mark them in parts.
+Narrowing a roll looks at all of its rows, and takes about 0.6 s for 200,000.
 
 ## What's proved, and what isn't
 ### Proved of the saved data, whichever route changes it
@@ -122,7 +128,7 @@ and save nothing, since one change can't hold that many. The printer can still m
 - A roll's `used_mm` is the length of its rows. The printed ones lie before its `printed_mm`, and the
   others after it. This rests on the second of those checks.
 - A row begins unprinted. Once it's printed it stays so, and never moves or is withdrawn.
-- A roll's paper type and width never change.
+- A roll's paper type never changes.
 - An order's charge is the length of its rows, not counting reprints, and no row is longer than its
   longest print.
 - An allowance is charged for its owner's orders and nothing else. An order only changes as it's
@@ -134,9 +140,9 @@ and save nothing, since one change can't hold that many. The printer can still m
   is cut to replace any other row.
 - A reprint's length comes out of the reserve. A change that makes one charges nobody, and only moves
   an allowance by a negative grant that's listed with it, or by a refund.
-- After a change that adds a roll, lengthens one, lowers its `used_mm` or takes back some of a grant,
-  no row is left waiting that the printer could get by asking. Both use the same planner, and that it
-  finds the room is only tested.
+- After a change that adds a roll, lengthens or widens one, lowers its `used_mm` or takes back some of
+  a grant, no row is left waiting that the printer could get by asking. Both use the same planner, and
+  that it finds the room is only tested.
 - Grants and reprints never take the reserve below zero, and what's left on the rolls always equals
   the reserve plus what's left of the allowances.
 
@@ -164,6 +170,14 @@ that left out every print would also pass them, so which prints are accepted is 
 
 That a cancel is accepted when there's something to withdraw is only tested.
 
+### Proved of correcting a width, with the reprints that it sets off
+- No row or print moves or is withdrawn, and the only new rows are reprints of those that were waiting.
+- No order's charge changes, and no allowance.
+- The roll has the new width. Every other roll keeps its width, and all keep their paper and length.
+
+That it's accepted whenever the roll's rows fit, and that later layouts make full use of the new width,
+is only tested.
+
 ### Proved of privacy
 A photographer who asks for someone else's order or their list of orders, or tries to cancel one, gets
 the same refusal as from a service with no data at all. That covers `GET /orders/:id`,
@@ -175,9 +189,10 @@ left of each roll.
 - The planner's rows fit their rolls. A row is cut behind the others, and keeps its prints and its roll.
 - A roll is printed from its start. Its rows lie end to end in the order that they were cut, and only
   move toward its start. So nobody loses their place in the queue.
+- A roll isn't made narrower than any of its rows.
 - A reprint belongs to the spoiled row's order.
-- Only staff record printed and spoiled rows, and only curators stock and grant. Only its owner or a
-  curator cancels an order.
+- Only staff record printed and spoiled rows, and only curators stock, correct a roll's length or width,
+  and grant. Only its owner or a curator cancels an order.
 
 ### Only tested
 - That the charge is the least possible, and that each print is accepted if there's room for it. Lists
@@ -190,7 +205,7 @@ left of each roll.
 - That waiting rows are tried in order, that the reply lists their reprints, that a grant is saved at
   the length that was sent, and that a request which brings no paper makes no waiting reprint.
 - That printing or spoiling a row marks it and stops there, and that the queue lists just the unprinted
-  rows. Runs of orders, prints, spoils and cancels are compared with a plain model.
+  rows. Runs of orders, prints, spoils, cancels and corrected widths are compared with a plain model.
 - That a withdrawn print's reason is `cancelled`, and that `left_out` is in rank order.
 - That rows saved before there was a queue count as printed, on data that such a release wrote.
 - That a paper's name is accepted as `GET /rolls` shows it, and means the same paper.
