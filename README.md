@@ -123,33 +123,38 @@ Narrowing a roll looks at all of its rows, and takes about 0.6 s for 200,000.
 
 ## What's proved, and what isn't
 ### Proved of the saved data, whichever route changes it
-- No two prints overlap, in a row or between rows. Each lies within a roll of its own paper type.
-  This rests on the first of the checks below, and not on the planner.
+These hold of a new service, and every change keeps them. The first two rely on checks that refuse a
+bad change, which are listed under "Checked on every change". Data that an earlier release saved isn't
+checked again, and the proofs trust the library's store.
+
+- No two prints overlap, in a row or between rows. Each lies within a roll of its own paper type, going
+  by the width and length that are recorded for it.
 - A roll's `used_mm` is the length of its rows. The printed ones lie before its `printed_mm`, and the
-  others after it. This rests on the second of those checks.
+  others after it.
 - A row begins unprinted. Once it's printed it stays so, and never moves or is withdrawn.
 - A roll's paper type never changes.
 - An order's charge is the length of its rows, not counting reprints, and no row is longer than its
   longest print.
-- An allowance is charged for its owner's orders and nothing else. An order only changes as it's
-  cancelled, which happens at most once. Only then does it lose rows, and it never loses a reprint.
+- An allowance is charged for its owner's orders and nothing else.
+- An order is cancelled at most once. Only then does its charge change or does it lose rows, and it never
+  loses a reprint.
 - An exhibitor's grants add up to their `granted_mm`. A grant is never changed.
 - A row is owed a reprint just when the shop is blamed for it, and is reprinted at most once. A row
   that's blamed on the photographer isn't reprinted unless the shop takes the blame.
 - A row that's marked `reprinted` has had each of its prints cut again, once, and no others. Nothing
   is cut to replace any other row.
-- A reprint's length comes out of the reserve. A change that makes one charges nobody, and only moves
-  an allowance by a negative grant that's listed with it, or by a refund.
-- After a change that adds a roll, lengthens or widens one, lowers its `used_mm` or takes back some of
-  a grant, no row is left waiting that the printer could get by asking. Both use the same planner, and
-  that it finds the room is only tested.
+- A reprint comes out of the reserve, and nobody is charged for it. If a negative grant or a cancel sets
+  it off, allowances move by just that grant or that refund.
+- After a change that adds, lengthens or widens a roll, leaves more of one unused, or takes back some of
+  a grant, no reprint is left waiting that the printer could get by asking. It's only tested that asking
+  finds the room when there is some.
 - Grants and reprints never take the reserve below zero, and what's left on the rolls always equals
   the reserve plus what's left of the allowances.
 
-These hold of a new service, and every change keeps them. Data that an earlier release saved isn't
-checked again. The proofs trust the library's store.
+The next four sections are proofs of the steps inside a route. It's only tested that the route joins
+those steps, hands them the caller, the id and the values that were sent, and changes nothing else.
 
-### Proved of an order, from the list to the reply
+### Proved of placing and showing an order
 - Each print goes to the planner with the rank, title, size, border and paper that were asked for.
 - The layout has each print once, either placed or left out, and no others. It's never longer than
   what's left of the allowance. A reprint's layout is never longer than the reserve.
@@ -158,10 +163,10 @@ checked again. The proofs trust the library's store.
   other order's. Each print there has its saved rank, title, size, border and place. Every reprint
   is shown too, and so is every print that was left out, with its saved reason.
 
-These are proofs of each step. The few lines of a route that join the steps are only tested. A planner
-that left out every print would also pass them, so which prints are accepted is only tested.
+Nothing is proved of which prints are accepted, or of how short the layout is. A planner that wasted
+paper, or left out every print, would pass these proofs.
 
-### Proved of cancelling, up to where waiting reprints are made
+### Proved of cancelling, apart from the reprints that it sets off
 - It withdraws all of the order's unprinted rows except reprints, and no others. Of any other row, only
   the `start_mm` can change.
 - The order's charge and its owner's fall by just the withdrawn length, and each roll gets back what
@@ -175,15 +180,14 @@ That a cancel is accepted when there's something to withdraw is only tested.
 - No order's charge changes, and no allowance.
 - The roll has the new width. Every other roll keeps its width, and all keep their paper and length.
 
-That it's accepted whenever the roll's rows fit, and that later layouts make full use of the new width,
-is only tested.
+It's only tested that a width is accepted whenever the roll's rows fit, and that later layouts make full
+use of it.
 
 ### Proved of privacy
 A photographer who asks for someone else's order or their list of orders, or tries to cancel one, gets
 the same refusal as from a service with no data at all. That covers `GET /orders/:id`,
-`GET /exhibitors/:id/orders` and `POST /orders/:id/cancel`, given the right caller, and says nothing of
-how long a reply takes. It's no secret how much paper an order took, since every member can see what's
-left of each roll.
+`GET /exhibitors/:id/orders` and `POST /orders/:id/cancel`, and says nothing of how long a reply takes.
+It's no secret how much paper an order took, since every member can see what's left of each roll.
 
 ### Checked on every change, which is refused if a check fails
 - The planner's rows fit their rolls. A row is cut behind the others, and keeps its prints and its roll.
@@ -198,9 +202,11 @@ left of each roll.
 - That the charge is the least possible, and that each print is accepted if there's room for it. Lists
   of up to ten prints on a paper are compared with a separate search of every layout, on one roll or
   several, and so are series of up to 40 prints of one size. For other lists, the tests only ask that
-  no print is left out while there's plainly room, counting the room that lower prints have.
+  no print is left out while there's plainly room, counting the room that lower prints have. Such a
+  list has been charged over a third more than the least, as REVIEWS.md shows.
 - That a lower print never pushes out a higher one, and that a row goes on the narrowest roll.
 - That a reply shows no row twice, and so that the lengths in it add up to its charge.
+- That an order shows each row's `status`, such as that it's waiting for a reprint.
 - That a valid request is accepted, and that a reprint is made when there's paper for it.
 - That waiting rows are tried in order, that the reply lists their reprints, that a grant is saved at
   the length that was sent, and that a request which brings no paper makes no waiting reprint.
