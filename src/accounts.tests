@@ -1,5 +1,5 @@
 import server/scenarios
-import ./scenes { hire, signed_in, sign_up, with_server }
+import ./scenes { column, hire, signed_in, sign_up, with_server }
 
 with scenarios
 
@@ -26,5 +26,20 @@ test "nobody raises their own role, and only the director dismisses a curator" {
 
     expect signed_in("director").set_role(sira, "photographer").status() == 200
     expect sira.add_roll("matte", 610, 1_000).status() == 403
+  })
+}
+
+test "nobody can be given the role of director" {
+  with_server(() => {
+    (director, kadi, awa) = (signed_in("director"), sign_up("kadi"), sign_up("awa"))
+    members = director.client.get("/members")
+    expect column(members, "items", "role").sorted() == ["director", "photographer", "photographer"]
+    expect director.set_role(kadi, "director").status() == 403
+    expect director.client.get("/members").body == members.body
+
+    expect director.set_role(kadi, "curator").status() == 200
+    expect kadi.set_role(awa, "director").status() == 403
+    expect director.set_role(kadi, "photographer").status() == 200
+    expect director.client.get("/members").body == members.body
   })
 }
