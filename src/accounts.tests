@@ -1,5 +1,6 @@
 import server/scenarios
-import ./scenes { column, hire, signed_in, sign_up, with_server }
+import ./access { Role }
+import ./scenes { Person, column, hire, signed_in, sign_up, with_server }
 
 with scenarios
 
@@ -41,5 +42,19 @@ test "nobody can be given the role of director" {
     expect kadi.set_role(awa, "director").status() == 403
     expect director.set_role(kadi, "photographer").status() == 200
     expect director.client.get("/members").body == members.body
+  })
+}
+
+fn with_role(name: Str, role: Role) -> Person {
+  if role is :director { signed_in("director") } else { hire(name, role.name) }
+}
+
+test "any role that's given, whoever gives it, can be taken away again" {
+  (givers, held, given) = (each(Role.all), each(Role.photographer, :curator), each(Role.all))
+  with_server(() => {
+    (giver, kadi) = (with_role("sira", givers), with_role("kadi", held))
+    _ = giver.set_role(kadi, given.name)
+    expect signed_in("director").set_role(kadi, "photographer").status() == 200
+    expect kadi.client.get("/reserve").status() == 403
   })
 }
