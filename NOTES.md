@@ -37,11 +37,12 @@ Each has the answer that the program gives today.
     allowance.
 15. My next order is laid out on the corrected width.
 16. Only a curator changes a roll's width.
+17. Any role that's given can be taken away again.
 
 ## Other rules
 ### People
-- A curator can give any role up to curator, to someone below them. Only a director can dismiss a
-  curator.
+- A curator or a director can give any role up to curator, to someone below them. Only a director can
+  dismiss a curator.
 - An account is never deleted.
 - Staff may act for themselves, since each act is recorded with who did it. A printer who exhibits
   can blame the shop for their own rows, and a curator can grant themselves length.

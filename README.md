@@ -12,7 +12,10 @@ print shop spoils are reprinted from the reserve.
     DIRECTOR_NAME=director DIRECTOR_PASSWORD='a long password' tmp/main
 
 It listens on 127.0.0.1:8080 and keeps its data in data/. HOST, PORT and DATA change those, and HOSTS
-lists the names that it answers to. The two settings above make the first curator.
+lists the names that it answers to. The two settings above make a director, who is a curator who can
+also dismiss curators. Nothing else makes one, and giving someone that role gets 403. Anyone who's
+already a director stays one, even if an earlier release let them be appointed. Starting with a new
+DIRECTOR_NAME adds another, and removes nobody.
 
 In another shell:
 
@@ -64,7 +67,7 @@ curator, director. A field with a `?` is optional.
 | `PUT /rolls/:id/length` | curator | Takes `length_mm`, the roll's corrected whole length |
 | `PUT /rolls/:id/width` | curator | Takes `width_mm`, the roll's corrected width |
 | `POST /exhibitors/:id/grants` | curator | Takes `length_mm` and `note?`, and moves it from the reserve to that member |
-| `GET /members`, `PUT /members/:id/role` | curator | Lists the accounts, or takes a `role` |
+| `GET /members`, `PUT /members/:id/role` | curator | Lists the accounts, or takes a `role` up to `curator` |
 
 A row begins `start_mm` along its `roll`, and is `length_mm` long. Each of its prints begins at that
 cut, `x_mm` from the left edge, and takes `across_mm` by `along_mm` with its border. A print is left
@@ -215,6 +218,7 @@ It's no secret how much paper an order took, since every member can see what's l
 - That a withdrawn print's reason is `cancelled`, and that `left_out` is in rank order.
 - That rows saved before there was a queue count as printed, on data that such a release wrote.
 - That a paper's name is accepted as `GET /rolls` shows it, and means the same paper.
+- That nobody is given the role of director, and that any other role can be taken away again.
 - Signing in, reading and writing JSON, paging, and the replies other than an order. This includes
   that the cause that's saved for a spoiled row is the one that the printer sent.
 - The rest of privacy: that a photographer's own list has only their orders, that they can't see

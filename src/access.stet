@@ -4,7 +4,7 @@ import server/http
 import server/verbs
 
 // A role includes the ones above it in this table. Ranks are stored, so they mustn't change. The
-// director is the first account, and is a curator who can also dismiss curators.
+// startup settings make the director, who is a curator who can also dismiss curators.
 pub table Role | rank: Int {
   photographer | 0
   printer      | 1
@@ -21,6 +21,11 @@ pub type Printer = verbs.HasRole<Text, 1>
 pub type Curator = http.Staff<Text>
 
 claim Role.printer.rank == 1
+
+// Nobody outranks a director, so that role could never be taken away again.
+pub fn check_may_give(role: Role) {
+  if role is :director { fail error.forbidden("only the startup settings make a director") }
+}
 
 // The printer and the curators serve every exhibitor, and so see everyone's records.
 pub fn sees_everyone(caller: http.SignedIn<Text>) -> Bool { caller.role >= Role.printer.rank }

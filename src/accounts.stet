@@ -49,6 +49,7 @@ data NewRole is Json { role: Role }
 
 // The library refuses a role above the curator's own, and a member who isn't below them.
 fn set_role(curator: Curator, request: Request, id: Str, new: NewRole) -> Response {
+  access.check_may_give(new.role)
   database.write(request, curator, (_, tx) => {
     members.set_role(edit tx, id, new.role.rank, members.as_staff(curator), database)
     http.json_of(200, view(error.found(tx.members.get(id))))

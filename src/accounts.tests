@@ -1,4 +1,4 @@
-import server/scenarios
+import server/scenarios { start }
 import ./access { Role }
 import ./scenes { Person, column, hire, signed_in, sign_up, with_server }
 
@@ -56,5 +56,14 @@ test "any role that's given, whoever gives it, can be taken away again" {
     _ = giver.set_role(kadi, given.name)
     expect signed_in("director").set_role(kadi, "photographer").status() == 200
     expect kadi.client.get("/reserve").status() == 403
+  })
+}
+
+test "new startup settings make another director, and the earlier one stays" {
+  with_server(() => {
+    start(["DIRECTOR_NAME=sira", "DIRECTOR_PASSWORD=sira password"])
+    (earlier, sira) = (signed_in("director"), signed_in("sira"))
+    expect sira.set_role(earlier, each(Role.all).name).status() == 403
+    expect column(earlier.client.get("/members"), "items", "role") == ["director", "director"]
   })
 }
