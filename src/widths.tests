@@ -188,3 +188,62 @@ test "if an order races a narrowing, one of them is refused" {
       or (statuses == [409, 200] and saved == (430, 0))
   })
 }
+
+// A 610 roll was entered as 1,118 wide, and Awa's order is one row that's 1,000 across.
+data Mistake { shop: Shop, printer: Person, modibo: Person, order: Reply, row: Text }
+
+fn enter_too_wide() -> Mistake {
+  (curator, printer) = (hire("kadi", "curator"), hire("moussa", "printer"))
+  rag = curator.add_roll("rag", 1_118, 30_000).text_at("id")
+  (shop, modibo) = (Shop { curator, awa: exhibitor("awa", 2_000), rag }, exhibitor("modibo", 2_000))
+  order = shop.order(pair)
+  expect column(order, "rows", "length_mm") == ["700"] and curator.reserve_mm() == 26_000
+  Mistake { shop, printer, modibo, order, row: order.text_at("rows.0.id") }
+}
+
+// The row holds the correction up until it's printed, and the correction then leaves it alone.
+fn Mistake.print_and_correct(self, row: Str) {
+  refused = @shop.correct(610)
+  expect refused.status() == 409 and refused.text_at("error") == "already_used"
+  expect @printer.print(row).status() == 200
+  printed = @shop.awa.client.get("/orders/{@order.text_at("id")}")
+  expect @shop.correct(610).status() == 200 and @shop.is_unchanged(printed)
+}
+
+fn Mistake.expect_narrow_reprint(self, row: Str) {
+  spoiled = @printer.spoil(row, "shop")
+  expect column(spoiled, "reprints", "length_mm") == ["700", "700"]
+  expect column(spoiled, "reprints", "prints.size") == ["1", "1"]
+  expect column(spoiled, "reprints", "prints.0.across_mm") == ["500", "500"]
+}
+
+test "a roll is narrowed once its wide row is printed, and that row's reprint fits it" {
+  with_server(() => {
+    mistake = enter_too_wide()
+    Mistake { shop, modibo, row, .. } = mistake
+    mistake.print_and_correct(row)
+    mistake.expect_narrow_reprint(row)
+    expect shop.curator.reserve_mm() == 24_600 and shop.awa.left_mm() == 1_300
+
+    kill()
+    start([])
+    expect shop.rolls().int_at("items.0.width_mm") == 610
+    refused = modibo.order([(900, 1_000)], "rag")
+    expect refused.status() == 409 and refused.text_at("error") == "nothing_fits"
+    expect refused.text_at("left_out.0.reason") == "too_wide"
+  })
+}
+
+test "a wide reprint keeps a roll from being narrowed until it's printed too" {
+  with_server(() => {
+    mistake = enter_too_wide()
+    Mistake { shop, printer, row, .. } = mistake
+    spoiled = printer.spoil(row, "shop")
+    expect column(spoiled, "reprints", "prints.1.x_mm") == ["500"]
+
+    wide_copy = spoiled.text_at("reprints.0.id")
+    mistake.print_and_correct(wide_copy)
+    mistake.expect_narrow_reprint(wide_copy)
+    expect shop.curator.reserve_mm() == 23_900 and shop.awa.left_mm() == 1_300
+  })
+}
