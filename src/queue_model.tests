@@ -46,12 +46,17 @@ fn Model.print(edit self, last: Int) {
   }
 }
 
+// The reprint is a copy if that can be had, and otherwise has the print turned.
 fn Model.try_reprint(edit self, at: Int) {
   Row { roll, order, width_mm, length_mm, is_waiting, .. } = @rows[at]
-  if not is_waiting or length_mm > min(@reserve_mm, @room_mm(roll)) { return }
-  @rows[at].is_waiting = false
-  @rows.push(Row { roll, order, width_mm, length_mm, is_reprint: true })
-  @reserve_mm -= length_mm
+  if not is_waiting { return }
+  for (across_mm, along_mm) in [(width_mm, length_mm), (length_mm, width_mm)] {
+    if across_mm > @roll_widths[roll] or along_mm > min(@reserve_mm, @room_mm(roll)) { continue }
+    @rows[at].is_waiting = false
+    @rows.push(Row { roll, order, width_mm: across_mm, length_mm: along_mm, is_reprint: true })
+    @reserve_mm -= along_mm
+    return
+  }
 }
 
 fn Model.blame_shop(edit self, at: Int) -> Bool {
@@ -71,10 +76,11 @@ fn Model.cancel(edit self, order: Int) -> Bool {
   true
 }
 
-// With one roll of each paper, no row here waits for a wider one.
+// Only a row that's still to be printed has to fit the new width.
 fn Model.correct_width(edit self, roll: Int, width_mm: Int) -> Bool {
-  if @on(roll).any(row => row.width_mm > width_mm) { return false }
+  if @on(roll).any(row => not row.is_printed and row.width_mm > width_mm) { return false }
   @roll_widths[roll] = width_mm
+  for at in 0..@rows.size { @try_reprint(at) }
   true
 }
 
@@ -130,7 +136,14 @@ fn Shop.take_step(edit self, edit model: Model, edit rng: random.Rng) {
     status = @people[model.owners[order]].cancel(@orders[order]).status()
     expect status == if model.cancel(order) { 200 } else { 409 }
   } else {
-    (roll, width_mm) = (rng.below(papers.size), 610 + rng.below(4))
+    (roll, width_mm) = (rng.below(papers.size), 607 + rng.below(7))
+
+    // A queue is seldom empty by chance.
+    if rng.below(2) == 0 and model.rows.find_last_where(row => row.roll == roll) is some(last) {
+      _ = @director.print(@row_id(model, last))
+      model.print(last)
+    }
+
     status = @director.correct_width(@rolls[roll], width_mm).status()
     expect status == if model.correct_width(roll, width_mm) { 200 } else { 409 }
   }
