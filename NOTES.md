@@ -1,17 +1,12 @@
 # Notes
 
 ## Open questions
-Each has the answer that the program gives today.
-
-- **Can a roll be made narrower than a row that's on it?** No, that gets 409 `already_used`. The ticket
-  on widths allows any width and moves no row, but such a row would run off the side, against rule 1.
-  An unprinted row can be cancelled first. A printed row or a reprint can't, so a roll that has one
-  which is too wide still has to be written off and entered again. Should printed rows be let off?
-- **Does widening a roll bring paper?** Yes, so it makes the waiting reprints, and its reply lists them.
-  Otherwise an order could take the room first, against rule 10.
+There are none.
 
 ## Rules that must always hold
-1. No print overlaps another, or runs off the side or the end of its roll.
+1. No print overlaps another, or runs off the side or the end of its roll. Every row that's still to be
+   printed fits its roll's corrected width. A printed one need only have fitted the width that was
+   recorded when it was printed.
 2. Each print comes out at the size, with the border and on the paper that I asked for. It's either
    placed once, or I'm told that it was left out.
 3. I'm charged exactly the length of the layout that I get, once, and never more than I have left.

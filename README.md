@@ -84,8 +84,22 @@ goes back to the owner's allowance and to the rolls, where later rows close up. 
 and its `cancelled` has `recorded_by` and `at`.
 
 Once a roll's width is corrected, previews, orders and reprints use the new one. The rows that it
-already has stay as they are, so a width that's less than one of them takes, printed or not, gets 409
-`already_used`.
+already has stay as they are, so a width that's less than an unprinted row takes, even a reprint, gets
+409 `already_used`. Printed rows are the record of what went to the machine, and needn't fit. To correct
+a roll that was entered too wide:
+
+1. Find the rows that are too wide in `GET /rolls/:id/queue`, and have the printer mark the last of them
+   as printed. That marks the rows before it too, so print those that fit. Cancelling an order also
+   clears its rows from the queue, but not its reprints.
+2. Send the true width to `PUT /rolls/:id/width`.
+3. Have the printer record each row that was too wide as spoiled by the shop. Its reprint is laid out
+   for the rolls as they now are, at the reserve's cost. It waits if one of its prints fits no roll.
+
+If a row was recorded as spoiled before the width was corrected, a copy that's just as wide is queued.
+Take the same steps with that copy. The reserve then pays for both the copy and its reprint.
+
+A roll can't be shortened to less than its `used_mm`, which counts its unprinted rows too. That also gets
+409 `already_used`.
 
 Waiting reprints have first call on paper. Adding a roll, correcting one to a greater length or width,
 a negative grant and cancelling each make every waiting reprint that can then be made, of any paper
@@ -121,8 +135,9 @@ requests may wait for it, and after 60 s it's refused and saves nothing.
 
 Cancelling with 1,000 rows of ten prints behind takes about 50 ms, and printing them about 0.1 s. With
 100,000 rows of one print, each takes 3 or 4 s. With 200,000, cancelling, printing and spoiling get 413
-and save nothing, since one change can't hold that many. The printer can still mark them in parts.
-Narrowing a roll looks at all of its rows, and takes about 0.6 s for 200,000.
+and save nothing, since one change can't hold that many. The printer can still mark them in parts. A cancel
+can also get 413 when very many prints lie behind it in few rows, as with 2,000 rows of 200 prints.
+Narrowing a roll looks at all of its unprinted rows, and takes about 0.6 s for 200,000.
 
 ## What's proved, and what isn't
 ### Proved of the saved data, whichever route changes it
@@ -130,8 +145,8 @@ These hold of a new service, and every change keeps them. The first two rely on 
 bad change, which are listed under "Checked on every change". Data that an earlier release saved isn't
 checked again, and the proofs trust the library's store.
 
-- No two prints overlap, in a row or between rows. Each lies within a roll of its own paper type, going
-  by the width and length that are recorded for it.
+- No two prints overlap, in a row or between rows. Each lies on a roll of its own paper type, within
+  the length that's recorded for it. Until it's printed, it's also within the width that's recorded.
 - A roll's `used_mm` is the length of its rows. The printed ones lie before its `printed_mm`, and the
   others after it.
 - A row begins unprinted. Once it's printed it stays so, and never moves or is withdrawn.
@@ -183,8 +198,8 @@ That a cancel is accepted when there's something to withdraw is only tested.
 - No order's charge changes, and no allowance.
 - The roll has the new width. Every other roll keeps its width, and all keep their paper and length.
 
-It's only tested that a width is accepted whenever the roll's rows fit, and that later layouts make full
-use of it.
+It's only tested that a width is accepted whenever the roll's unprinted rows fit, and that later layouts
+make full use of it.
 
 ### Proved of privacy
 A photographer who asks for someone else's order or their list of orders, or tries to cancel one, gets
@@ -196,7 +211,7 @@ It's no secret how much paper an order took, since every member can see what's l
 - The planner's rows fit their rolls. A row is cut behind the others, and keeps its prints and its roll.
 - A roll is printed from its start. Its rows lie end to end in the order that they were cut, and only
   move toward its start. So nobody loses their place in the queue.
-- A roll isn't made narrower than any of its rows.
+- A roll isn't made narrower than any of its unprinted rows.
 - A reprint belongs to the spoiled row's order.
 - Only staff record printed and spoiled rows, and only curators stock, correct a roll's length or width,
   and grant. Only its owner or a curator cancels an order.

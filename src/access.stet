@@ -24,7 +24,9 @@ claim Role.printer.rank == 1
 
 // Nobody outranks a director, so that role could never be taken away again.
 pub fn check_may_give(role: Role) {
-  if role is :director { fail error.forbidden("only the startup settings make a director") }
+  if role is :director {
+    fail error.forbidden("only the startup settings make a director")
+  }
 }
 
 // The printer and the curators serve every exhibitor, and so see everyone's records.

@@ -109,8 +109,8 @@ fn correct_width(curator: Curator, request: Request, id: Str, new: NewWidth) -> 
   })
 }
 
-// The roll's rows stay as they were cut, so it can't be made narrower than any of them. Returns
-// the reprints that a wider roll sets off.
+// The roll's rows stay as they were cut, so it can't be made narrower than one that's still to be
+// printed. Returns the reprints that a wider roll sets off.
 fn set_width(edit state: State, edit tx: Tx, id: Str, width_mm: Side) -> List<RowView> {
   // No row or print moves, and nobody's charge or allowance changes.
   claim if succeeds { reprints.only_adds_reprints(old state, state) }
@@ -124,9 +124,9 @@ fn set_width(edit state: State, edit tx: Tx, id: Str, width_mm: Side) -> List<Ro
   var roll = error.found(state.rolls.get(id))
   added_mm = width_mm - roll.width_mm
   if added_mm < 0 {
-    widest_mm = state.widest_row_mm(id)
+    widest_mm = state.widest_queued_mm(id)
     if width_mm < widest_mm {
-      fail error.conflict("a row already takes {widest_mm} mm across it", code: "already_used")
+      fail error.conflict("an unprinted row takes {widest_mm} mm across it", code: "already_used")
     }
   }
 

@@ -128,14 +128,16 @@ pub const database = saved_state.Database<State>.new()
 pub fn State.roll(self, id: Str) -> Roll { @rolls.get(id) else panic("a roll is never removed") }
 pub fn State.row(self, id: Str) -> Row { @rows.get(id) else panic("the row hasn't been withdrawn") }
 
-// It's 0 for a roll that has no rows.
-pub fn State.widest_row_mm(self, roll: Str) -> Int {
+// It's 0 for a roll that has no unprinted rows.
+pub fn State.widest_queued_mm(self, roll: Str) -> Int {
   claim every id: Text {
-    if @rows.row(id) is some(row) and row.roll == roll { row.strip.width_mm <= result }
+    if @rows.row(id) is some(row) and row.roll == roll and not row.is_printed {
+      row.strip.width_mm <= result
+    }
   }
 
   var widest_mm = 0
-  for entry in @rows.all_with_key(it => it.roll, roll) {
+  for entry in @rows.all_with_key(it => it.queue, roll) {
     widest_mm = max(widest_mm, entry.value().strip.width_mm)
   }
 
@@ -202,17 +204,16 @@ pub spec fn State.has_no_reprint_due(self) -> Bool {
 }
 
 // Every row lies on a roll of its prints' paper, and no two rows share any of a roll. The printed
-// ones are before its `printed_mm`, and the others after it.
+// ones are before its `printed_mm`. The others are after it, and fit the width that it has now.
 pub spec fn State.is_cut_cleanly(self) -> Bool {
   on_rolls = every id: Text {
     if @rows.row(id) is some(row) {
       @rolls.row(row.roll) is some(roll)
-        and row.strip.width_mm <= roll.width_mm
         and row.start_mm < row.start_mm + row.strip.length_mm <= roll.used_mm <= roll.length_mm
         and (if row.is_printed {
           row.start_mm + row.strip.length_mm <= roll.printed_mm()
         } else {
-          row.start_mm >= roll.printed_mm()
+          row.start_mm >= roll.printed_mm() and row.strip.width_mm <= roll.width_mm
         })
         and every placed in row.strip.placements { placed.print.paper == roll.paper }
     }
@@ -522,10 +523,10 @@ pub State is saved_state.Stored {
 
     is_wide_enough = rolls.all_changes(before.rolls, (id, was, now) => {
       (some(earlier), some(roll)) = (was, now) else return true
-      roll.width_mm >= earlier.width_mm or roll.width_mm >= after.widest_row_mm(id)
+      roll.width_mm >= earlier.width_mm or roll.width_mm >= after.widest_queued_mm(id)
     })
 
-    tx.guard_rule("a roll is never made narrower than its rows", is_wide_enough)
+    tx.guard_rule("a roll is never made narrower than its unprinted rows", is_wide_enough)
 
     is_queue_exact = are_queues_exact(before, after)
     queue_adds_up = tx.keeps_rule("a roll's queue is as long as its unprinted rows", is_queue_exact)

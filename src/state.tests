@@ -106,11 +106,15 @@ test "only a curator changes a roll's width" {
     == "only a curator adds a roll or corrects its size"
 }
 
-test "a roll is never made narrower than its rows" {
-  before = ordered_and_marked(each(Status.good, :awaiting_reprint), :shop)
+test "a roll is never made narrower than its unprinted rows" {
+  var before = ordered_and_marked(:good, none)
+  if each(false, true) { reprint(edit before, "row 2") }
   expect broken_by("kadi", :curator, state => set_width(edit state, 400), before) is none
   expect broken_by("kadi", :curator, state => set_width(edit state, 399), before)
-    == "a roll is never made narrower than its rows"
+    == "a roll is never made narrower than its unprinted rows"
+
+  spoiled = ordered_and_marked(:awaiting_reprint, :shop)
+  expect broken_by("kadi", :curator, state => set_width(edit state, 399), spoiled) is none
 }
 
 fn print(rank: Int, width_mm: Side = 200) -> Print {

@@ -137,7 +137,7 @@ test "only a curator corrects a width, to one that a new roll could have" {
   })
 }
 
-test "a roll can't be made narrower than its widest row, whether or not that's printed" {
+test "a roll can't be made narrower than its widest row, until that's printed" {
   with_server(() => {
     shop = open_shop()
 
@@ -147,17 +147,22 @@ test "a roll can't be made narrower than its widest row, whether or not that's p
     order = shop.awa.client.post("/orders", "\{\"prints\":[{print},{print}]}")
     _ = shop.order([(100, 100)])
     row = order.text_at("rows.0.id")
-    match each(0..3) {
-      0 => {}
-      1 => expect shop.curator.print(row).status() == 200
-      else => expect shop.curator.spoil(row, "photographer").status() == 200
-    }
-
     before = shop.rolls()
     refused = shop.correct(499)
     expect refused.status() == 409 and refused.text_at("error") == "already_used"
     expect shop.rolls().body == before.body
     expect shop.correct(500).int_at("width_mm") == 500
+
+    printed = if each(false, true) {
+      shop.curator.print(row)
+    } else {
+      shop.curator.spoil(row, "photographer")
+    }
+
+    expect printed.status() == 200
+
+    // The last row is still to be printed.
+    expect shop.correct(99).status() == 409 and shop.correct(100).int_at("width_mm") == 100
   })
 }
 
@@ -245,5 +250,30 @@ test "a wide reprint keeps a roll from being narrowed until it's printed too" {
     mistake.print_and_correct(wide_copy)
     mistake.expect_narrow_reprint(wide_copy)
     expect shop.curator.reserve_mm() == 23_900 and shop.awa.left_mm() == 1_300
+  })
+}
+
+test "a reprint waits if its print is too wide for the narrowed roll, until a roll holds it" {
+  with_server(() => {
+    shop = open_shop()
+    row = shop.order([(600, 500)]).text_at("rows.0.id")
+    expect shop.curator.print(row).status() == 200 and shop.correct(430).status() == 200
+    expect shop.curator.spoil(row, "shop").json_at("reprints") == "[]"
+    expect column(shop.curator.add_roll("rag", 610, 500), "reprints", "reprint_of") == [row]
+  })
+}
+
+test "if spoiling races a narrowing, the reprint fits the width that the roll ends up with" {
+  with_server(() => {
+    Mistake { shop, printer, row, .. } = enter_too_wide()
+    _ = printer.print(row)
+    statuses = simulate(only: [], () => tasks.map_index(2, at => match at {
+      0 => printer.spoil(row, "shop").status()
+      else => shop.correct(610).status()
+    }))
+
+    saved = (shop.rolls().int_at("items.0.width_mm"), column(shop.queue(), "items", "prints.size"))
+    expect (statuses == [200, 409] and saved.0 == 1_118 and saved.1 == ["2"])
+      or (statuses == [200, 200] and saved.0 == 610 and saved.1 == ["1", "1"])
   })
 }
