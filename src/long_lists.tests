@@ -1,0 +1,56 @@
+// What long lists of ordinary sizes cost. planning.tests compares many more with a model.
+import random
+import server/scenarios { Reply }
+import ./scenes { Person, column, exhibitor, signed_in, with_server }
+
+with scenarios
+
+// Stocks a rag roll of each width, and returns Awa.
+fn open_shop(widths: [Int], share_mm: Int) -> Person {
+  for width_mm in widths { _ = signed_in("director").add_roll("rag", width_mm, 30_000) }
+  exhibitor("awa", share_mm)
+}
+
+fn series(count: Int, width_mm: Int, height_mm: Int) -> List<(Int, Int)> {
+  List.filled(count, (width_mm, height_mm))
+}
+
+fn expect_whole(order: Reply, charge_mm: Int) {
+  expect order.json_at("left_out") == "[]" and order.int_at("charge_mm") == charge_mm
+}
+
+fn forty() -> List<(Int, Int)> { series(20, 500, 700) + series(20, 600, 600) }
+
+test "twenty prints each of two sizes share twenty rows" {
+  share_mm = each(28_000, 14_000)
+  with_server(() => expect_whole(open_shop([1_118], share_mm).order(forty(), "rag"), 14_000))
+}
+
+test "with a millimeter less, only the last of them is left out" {
+  with_server(() => {
+    order = open_shop([1_118], 13_999).order(forty(), "rag")
+    expect order.int_at("charge_mm") == 13_800 and column(order, "left_out", "rank") == ["40"]
+    expect order.text_at("left_out.0.reason") == "over_allowance"
+  })
+}
+
+test "two sizes that go three to a row cost the least" {
+  sizes = series(10, 297, 420) + series(20, 400, 400)
+  with_server(() => expect_whole(open_shop([1_118], 28_000).order(sizes, "rag"), 4_200))
+}
+
+test "two sizes cost the same when they're shuffled together" {
+  var sizes = series(25, 406, 508) + series(15, 500, 500), rng = random.new(1)
+  if each(false, true) { rng.shuffle(edit sizes) }
+  with_server(() => expect_whole(open_shop([914], 28_000).order(sizes, "rag"), 10_160))
+}
+
+test "a third size doesn't bring the waste back" {
+  (sizes, least_mm) = each(
+    (series(1, 100, 150) + forty(), 14_100),
+    (forty() + series(1, 100, 150), 14_100),
+    (series(10, 500, 700) + series(5, 210, 297) + series(10, 600, 600), 7_297),
+  )
+
+  with_server(() => expect_whole(open_shop([1_118], 28_000).order(sizes, "rag"), least_mm))
+}
