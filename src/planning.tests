@@ -535,3 +535,160 @@ test "the two models agree" (job: Job) {
   expect searched_shortest(prints.first_items(5), rolls.first_items(3), 1_000)
     == model_shortest(prints.first_items(5), with_ids(rolls.first_items(3)), [])
 }
+
+// A third model, for many prints of a few sizes on an endless roll. It tries every last row, with
+// any mix of turned and upright prints.
+type Sides = (Side, Side)
+data CountedRow { counts: List<Int>, width: Int, length: Int }
+
+fn every_row(sizes: [Sides], most: [Int], width_mm: Int) -> List<CountedRow> {
+  var rows: List<CountedRow> = [CountedRow { counts: sizes.map(_ => 0), width: 0, length: 0 }]
+  for at, (a, b) in sizes {
+    for (across, along) in [(a, b), (b, a)] {
+      for shorter in copy rows {
+        var row = copy shorter
+        while row.counts[at] < most[at] and row.width + across <= width_mm {
+          row.counts[at] += 1
+          row = CountedRow { ..row, width: row.width + across, length: max(row.length, along) }
+          rows.push(row)
+        }
+      }
+    }
+  }
+
+  rows.filter(row => row.length > 0)
+}
+
+// The least length for each choice of how many prints there are of each size.
+type LeastLengths { sizes: List<Sides>, strides: List<Int>, lengths: List<Int> }
+
+fn sides_of(print: Print) -> Sides {
+  (min(print.width_mm, print.height_mm), max(print.width_mm, print.height_mm))
+}
+
+fn LeastLengths.new(prints: [Print], width_mm: Int) -> LeastLengths {
+  sizes = Set.of(prints.map(sides_of)).keys()
+  most = sizes.map(size => prints.count(print => sides_of(print) == size))
+  var strides: List<Int> = [1]
+  for at, count in most { strides.push(strides[at] * (count + 1)) }
+
+  var lengths = List.filled(strides[sizes.size], 1 << 40)
+  lengths[0] = 0
+  for row in every_row(sizes, most, width_mm) {
+    // The places of the choices that have room for this row, in rising order.
+    var places: List<Int> = [0], step = 0
+    for at, count in row.counts {
+      before = copy places
+      for more in 1..=(most[at] - count) {
+        for place in before { places.push(place + more * strides[at]) }
+      }
+
+      step += count * strides[at]
+    }
+
+    for place in places {
+      lengths[place + step] = min(lengths[place + step], lengths[place] + row.length)
+    }
+  }
+
+  LeastLengths { sizes, strides, lengths }
+}
+
+fn LeastLengths.of(self, prints: [Print]) -> Int {
+  @lengths[prints.sum(print => @strides[@sizes.find(sides_of(print)) else panic("it's listed")])]
+}
+
+const ordinary_sizes: List<Sides> = [
+  (130, 180),
+  (200, 300),
+  (210, 297),
+  (297, 420),
+  (300, 300),
+  (300, 400),
+  (400, 400),
+  (400, 500),
+  (400, 600),
+  (406, 508),
+  (420, 594),
+  (500, 500),
+  (500, 700),
+  (600, 600),
+  (600, 900),
+]
+
+fn ordinary_width(edit rng: random.Rng) -> Side { [610, 914, 1_118, 1_524][rng.below(4)] }
+
+// Up to `most` prints of each size, which is ordinary or odd. They're in series or shuffled, and
+// are sent either way round.
+fn few_sizes(edit rng: random.Rng, size_count: Int, most: Int) -> List<Sides> {
+  var sizes = List<Sides>()
+  for _ in 0..size_count {
+    (a, b): Sides = if rng.below(3) == 0 {
+      (100 + rng.below(500), 100 + rng.below(800))
+    } else {
+      ordinary_sizes[rng.below(ordinary_sizes.size)]
+    }
+
+    for _ in 0..=rng.below(most) {
+      sizes.push(if rng.below(4) == 0 { (b, a) } else { (a, b) })
+    }
+  }
+
+  if rng.below(2) == 0 { rng.shuffle(edit sizes) }
+  sizes
+}
+
+// A long roll of this width, and up to two narrower ones.
+fn ordinary_rolls(edit rng: random.Rng, width_mm: Side) -> List<(Text, Roll)> {
+  narrower = List.filled_by(rng.below(3), _ => {
+    roll("matte", 300 + rng.below(width_mm - 300), 1 + rng.below(30_000))
+  })
+
+  with_ids(narrower + [Roll { paper: "matte", width_mm, length_mm: 200_000 }])
+}
+
+test "the third model agrees with the second" {
+  for seed in 0..50 {
+    var rng = random.new(seed)
+    (prints, width_mm) = (on_matte(few_sizes(edit rng, 3, 3)), ordinary_width(edit rng))
+    expect LeastLengths(prints, width_mm).of(prints)
+      == searched_shortest(prints, [roll("matte", width_mm, 30_000)], 30_000)
+  }
+}
+
+test "prints of two sizes get as far as any layout does, for the least charge, in any order" {
+  set_time_limit(120s)
+  for seed in 0..300 {
+    var rng = random.new(seed)
+    prints = on_matte(few_sizes(edit rng, 2, if seed < 10 { 100 } else { 30 }))
+    width_mm = ordinary_width(edit rng)
+    least = LeastLengths(prints, width_mm)
+    budget_mm = [200_000, least.of(prints), rng.below(least.of(prints))][seed % 3]
+    var accepted = List<Print>()
+    for print in prints {
+      if least.of(accepted + [print]) <= budget_mm { accepted.push(print) }
+    }
+
+    layout = plan(prints, ordinary_rolls(edit rng, width_mm), budget_mm)
+    expect layout.accepted() == accepted.map(print => print.rank)
+    expect layout.length_mm() == least.of(accepted)
+  }
+}
+
+// The other paper's prints are of many sizes, so its layout can shrink and prints can give way.
+test "two sizes cost the least whatever happens on another paper" {
+  set_time_limit(120s)
+  for seed in 0..300 {
+    var rng = random.new(seed)
+    var sizes = few_sizes(edit rng, 2, 15).map(((a, b)) => ("matte", a, b))
+    for (a, b) in few_sizes(edit rng, 16, 2) { sizes.push(("gloss", a, b)) }
+    rng.shuffle(edit sizes)
+    (prints, width_mm) = (ranked(sizes), ordinary_width(edit rng))
+    rolls = with_ids([roll("matte", width_mm, 30_000), roll("gloss", 1_118, 30_000)])
+
+    layout = plan(prints, rolls, 3_000 + rng.below(4_000))
+    strips = layout.rows.filter(row => row.roll == "roll 0").map(row => row.strip)
+    accepted = strips.flat_map(strip => strip.placements.map(placed => placed.print))
+    expect strips.sum(strip => strip.length_mm) == LeastLengths(accepted, width_mm).of(accepted)
+  }
+}
