@@ -36,7 +36,9 @@ fn Packing.add_all(edit self, take pieces: List<Piece>) -> Bool {
 
 fn Piece.area(self) -> Int { @width_mm * @height_mm }
 
-fn Piece.sides(self) -> (Size, Size) { (min(@width_mm, @height_mm), max(@width_mm, @height_mm)) }
+fn Piece.sides(self) -> Sides {
+  Sides { short_mm: min(@width_mm, @height_mm), long_mm: max(@width_mm, @height_mm) }
+}
 
 fn Shelf.has(self, piece: Piece) -> Bool {
   claim result == (@copies_of(piece) > 0)

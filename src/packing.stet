@@ -1,6 +1,8 @@
 // Arranges rectangles in rows on the rolls of one paper type, in as little length as it can. It
 // only proposes: planning.stet builds the real strips, and nothing is cut unless it fits.
-part densest, shortest, lemmas/groups
+part by_size, densest, shortest, lemmas/groups
+
+import ./series { Pattern, Sides }
 
 // A print with its border. `id` is the caller's.
 pub data Piece { id: Int, width_mm: Size, height_mm: Size }
@@ -154,18 +156,40 @@ fn Packing.repacked_with(self, piece: Piece) -> Packing? {
   proved require @copies_of(piece) == 0 and every other: Piece { @copies_of(other) <= 1 }
   claim if result is some(grown) { grown.adds_to(self, piece) }
 
-  var repacked = Packing { rolls: @rolls }, pieces: List<Piece> = [piece]
+  var empty = Packing { rolls: @rolls }, pieces: List<Piece> = [piece]
   for done, shelf in @shelves {
     invariant every other: Piece {
       pieces.count_of(other)
         == Int(other == piece) + @shelves[..done].sum(it => it.copies_of(other))
     }
 
-    repacked.rolls[shelf.roll].left_mm += shelf.length_mm
+    empty.rolls[shelf.roll].left_mm += shelf.length_mm
     pieces.append(shelf.spots.map(spot => spot.piece))
   }
 
-  if repacked.add_all(pieces) { repacked } else { none }
+  empty.with_all(pieces)
+}
+
+// A list that's too long to search is packed in two ways. Going by size is usually the shorter, and
+// going a row at a time makes better use of rolls that are nearly finished.
+fn Packing.with_all(self, take pieces: List<Piece>) -> Packing? {
+  proved require every piece: Piece { pieces.count_of(piece) <= 1 }
+  claim if result is some(grown) {
+    every piece: Piece {
+      grown.copies_of(piece) == @copies_of(piece) + (old pieces).count_of(piece)
+    }
+  }
+
+  var by_row = copy self, by_size = copy self
+  fits_by_row = by_row.add_all(pieces)
+  if not @can_search(pieces) {
+    by_size.add_by_size(edit pieces)
+    if by_size.add_all(pieces) and (not fits_by_row or by_size.length_mm < by_row.length_mm) {
+      return by_size
+    }
+  }
+
+  if fits_by_row { by_row } else { none }
 }
 
 // Returns the same rows on the same rolls, with just the pieces whose ids are below `end`.

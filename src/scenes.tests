@@ -102,13 +102,13 @@ pub data AwkwardRow { id: Text, stub: Text }
 pub fn Person.spoil_awkward_row(self, owner: Person, paper: Str) -> AwkwardRow {
   _ = @add_roll(paper, 2_000, 30)
   _ = @grant(owner, 30)
-  sizes =
-    List.filled(3, (20, 60)) + [(30, 20)] + List.filled(3, (30, 50)) + List.filled(6, (60, 10))
+  sizes = [(30, 50), (30, 50), (30, 20)] + List.filled(5, (10, 50)) + List.filled(5, (20, 60))
   id = owner.order(sizes, paper).text_at("rows.0.id")
   _ = @spoil(id, "shop")
 
   stub = @add_roll(paper, 100, 10).text_at("id")
-  expect @add_roll(paper, 50, 260).json_at("reprints") == "[]"
+  for width_mm in [70, 60] { _ = @add_roll(paper, width_mm, 10) }
+  expect @add_roll(paper, 50, 240).json_at("reprints") == "[]"
   AwkwardRow { id, stub }
 }
 
