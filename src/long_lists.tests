@@ -54,3 +54,13 @@ test "a third size doesn't bring the waste back" {
 
   with_server(() => expect_whole(open_shop([1_118], 28_000).order(sizes, "rag"), least_mm))
 }
+
+test "nor do many prints of a third size, or many small sizes" {
+  var odd = series(12, 200, 300)
+  if each(false, true) { odd = List.filled_by(12, at => (200 - at, 300 - at)) }
+  sizes = series(27, 500, 700) + odd + series(24, 600, 600)
+  with_server(() => {
+    order = open_shop([1_118], 28_000).order(sizes, "rag")
+    expect order.json_at("left_out") == "[]" and order.int_at("charge_mm") <= 18_600
+  })
+}

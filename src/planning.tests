@@ -692,3 +692,33 @@ test "two sizes cost the least whatever happens on another paper" {
     expect strips.sum(strip => strip.length_mm) == LeastLengths(accepted, width_mm).of(accepted)
   }
 }
+
+test "more sizes cost at most a twentieth over the least" {
+  set_time_limit(120s)
+  for seed in 0..150 {
+    var rng = random.new(seed)
+    sizes = match seed % 3 {
+      0 => few_sizes(edit rng, 3, 40)
+      1 => few_sizes(edit rng, 5, 8)
+      else => few_sizes(edit rng, 2, 20) + few_sizes(edit rng, 4, 1)
+    }
+
+    (prints, width_mm) = (on_matte(sizes), ordinary_width(edit rng))
+    layout = plan(prints, ordinary_rolls(edit rng, width_mm), 200_000)
+    expect layout.left_out.is_empty()
+    expect 100 * layout.length_mm() <= 105 * LeastLengths(prints, width_mm).of(prints)
+  }
+}
+
+// There are too many sizes for the model, but trimmed prints fit wherever the whole ones did.
+test "trimming each print a little doesn't bring the waste back" {
+  set_time_limit(120s)
+  for seed in 0..40 {
+    var rng = random.new(seed)
+    (sizes, width_mm) = (few_sizes(edit rng, 2, 40), ordinary_width(edit rng))
+    trimmed = on_matte(sizes.map(((a, b)) => (a - rng.below(8), b - rng.below(8))))
+    least_mm = LeastLengths(on_matte(sizes), width_mm).of(on_matte(sizes))
+    layout = plan(trimmed, ordinary_rolls(edit rng, width_mm), 200_000)
+    expect layout.left_out.is_empty() and 100 * layout.length_mm() <= 105 * least_mm
+  }
+}
