@@ -280,9 +280,9 @@ test "nor does it in a long list, on one paper or two" {
 }
 
 test "an accepted print gives way once the planner finds that a higher one would have fitted" {
-  job = long_job(469)
-  expect plan(job.prints()[..15], job.rolls(), job.budget).accepted().last_items(2) == [10, 12]
-  expect plan(job.prints()[..16], job.rolls(), job.budget).accepted().last_items(2) == [10, 11]
+  job = long_job(3_568)
+  expect plan(job.prints()[..19], job.rolls(), job.budget).accepted().last_items(2) == [16, 18]
+  expect plan(job.prints()[..20], job.rolls(), job.budget).accepted().last_items(2) == [16, 17]
   expect_ranks_kept(job)
 }
 

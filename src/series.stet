@@ -1,6 +1,6 @@
 // Plans rows for an endless roll of one width. It counts the pieces of each size and doesn't tell
 // them apart, so it suits a long list.
-part counted
+part counted, priced
 
 // A piece's size, whichever way it's turned.
 pub data Sides { short_mm: Int, long_mm: Int }
@@ -20,11 +20,24 @@ pub fn Pattern.width_mm(self) -> Int {
   @pieces.sum(sides => sides.across_mm(@length_mm) else panic("a row is as long as its pieces"))
 }
 
-// Returns the shortest rows that hold the pieces, or no rows if there are too many sizes to search.
-// It leaves out the pieces that are wider than the roll.
+// Returns rows that hold all of the pieces, except those that are wider than the roll. They're the
+// shortest there are if the pieces are of two sizes, or are few enough to search.
 pub fn plan(pieces: [Sides], width_mm: Int) -> List<Pattern> {
-  all = series_of(pieces.filter(sides => sides.short_mm <= width_mm))
-  if can_search(all) { shortest_rows(all, width_mm) } else { [] }
+  var all = series_of(pieces.filter(sides => sides.short_mm <= width_mm))
+  if can_search(all) { return shortest_rows(all, width_mm) }
+
+  // The rows that are repeated most are kept, and the search does what it can for the rest.
+  var runs = shortest_runs(all, width_mm), patterns = List<Pattern>()
+  loop {
+    edit run = runs.max_by(it => it.times) else panic("each piece is in a run")
+    run.times -= 1
+    for share in run.shares { all[share.at].count -= share.count }
+    row = run.shares.flat_map(share => List.filled(share.count, all[share.at].sides))
+    patterns.push(Pattern { pieces: row, length_mm: run.length_mm })
+
+    rest = all.filter(series => series.count > 0)
+    if can_search(rest) { return patterns + shortest_rows(rest, width_mm) }
+  }
 }
 
 fn series_of(pieces: [Sides]) -> List<Series> {
