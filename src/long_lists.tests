@@ -1,7 +1,8 @@
 // What long lists of ordinary sizes cost. planning.tests compares many more with a model.
+import json { Json }
 import random
 import server/scenarios { Reply }
-import ./scenes { Person, column, exhibitor, signed_in, with_server }
+import ./scenes { Person, column, exhibitor, list_of, signed_in, with_server }
 
 with scenarios
 
@@ -62,5 +63,48 @@ test "nor do many prints of a third size, or many small sizes" {
   with_server(() => {
     order = open_shop([1_118], 28_000).order(sizes, "rag")
     expect order.json_at("left_out") == "[]" and order.int_at("charge_mm") <= 18_600
+  })
+}
+
+data Wanted is Json { paper: Text, width_mm: Int, height_mm: Int }
+
+// Orders the sizes on rag, with one more print at this position.
+fn order_with(awa: Person, sizes: [(Int, Int)], at: Int, extra: Wanted) -> Reply {
+  var prints = sizes.map(((width_mm, height_mm)) => Wanted { paper: "rag", width_mm, height_mm })
+  prints.insert(at, extra)
+  awa.client.post("/orders", json.object().put("prints", prints).finish())
+}
+
+fn each_misfit() -> (Wanted, Text) {
+  each(
+    (Wanted { paper: "rag", width_mm: 1_200, height_mm: 1_800 }, "too_wide"),
+    (Wanted { paper: "rga", width_mm: 600, height_mm: 600 }, "unknown_paper"),
+    (Wanted { paper: "rag", width_mm: 1_000, height_mm: 20_500 }, "over_allowance"),
+  )
+}
+
+test "a print that's left out doesn't make two sizes cost more" {
+  ((misfit, reason), at, share_mm) = (each_misfit(), each(0, 15), each(20_000, 10_500))
+  sizes = series(15, 600, 600) + series(15, 500, 700)
+  with_server(() => {
+    order = order_with(open_shop([610, 1_118], share_mm), sizes, at, misfit)
+    expect column(order, "left_out", "rank") == ["{at + 1}"]
+    expect order.text_at("left_out.0.reason") == reason and order.int_at("charge_mm") == 10_500
+  })
+}
+
+test "nor does it change what five sizes cost" {
+  (misfit, reason) = each_misfit()
+  sizes = series(10, 500, 700)
+    + series(3, 500, 500)
+    + series(5, 406, 508)
+    + series(10, 400, 400)
+    + series(4, 600, 600)
+  with_server(() => {
+    awa = open_shop([610, 1_118], 20_000)
+    alone = awa.client.post("/previews", list_of(sizes, "rag"))
+    order = order_with(awa, sizes, 0, misfit)
+    expect column(order, "left_out", "reason") == [reason]
+    expect order.int_at("charge_mm") == alone.int_at("charge_mm")
   })
 }
