@@ -722,3 +722,40 @@ test "trimming each print a little doesn't bring the waste back" {
     expect layout.left_out.is_empty() and 100 * layout.length_mm() <= 105 * least_mm
   }
 }
+
+// Each is too wide, on an unknown paper, or longer than the whole allowance.
+fn hopeless_print(edit rng: random.Rng, job: Job) -> Print {
+  choices: [(Str, Side, Side)] = [
+    ("matte", 17, 17),
+    ("silk", 3, 3),
+    ("gloss", 40, 50),
+    ("matte", 4, max(job.budget, 16) + 1),
+  ]
+  (paper, width_mm, height_mm) = choices[rng.below(choices.size)]
+  Print { rank: 0, title: "", paper, width_mm, height_mm, border_mm: 0 }
+}
+
+fn expect_hopeless_prints_ignored(job: Job, seed: Int) {
+  var rng = random.new(seed), prints = job.prints()
+  alone = plan(prints, job.rolls(), job.budget)
+  for _ in 0..=rng.below(3) {
+    prints.insert(rng.below(prints.size + 1), hopeless_print(edit rng, job))
+  }
+
+  layout = plan(prints, job.rolls(), job.budget)
+  expect layout.accepted() == alone.accepted() and layout.length_mm() == alone.length_mm()
+}
+
+test "a print that can't be had changes neither the charge nor which are accepted" (
+  job: Job,
+  seed: Int,
+) {
+  expect_hopeless_prints_ignored(job, seed)
+}
+
+test "nor does it change a long list, on one paper or two" {
+  set_time_limit(120s)
+  for seed in 0..150 {
+    for job in [long_job(seed), long_mixed_job(seed)] { expect_hopeless_prints_ignored(job, seed) }
+  }
+}
