@@ -33,6 +33,7 @@ There are none.
 15. My next order is laid out on the corrected width.
 16. Only a curator changes a roll's width.
 17. Any role that's given can be taken away again.
+18. A print that's too wide, or on an unknown paper, costs me nothing and pushes out none of my others.
 
 ## Other rules
 ### People

@@ -1,7 +1,7 @@
 // Decides which prints of a ranked list to accept, and lays them out.
 part lemmas/planning
 
-import ./packing { Addition, Packing, Piece, Shelf, Stock }
+import ./packing { Packing, Piece, Shelf, Stock }
 import ./paper { Roll }
 import ./strips { Print, Strip }
 
@@ -41,28 +41,15 @@ pub fn plan(prints: [Print], rolls: [(Text, Roll)], budget_mm: Int) -> Layout {
   // The rows are never longer than what there is to spend.
   claim result.rows.sum(row => row.strip.length_mm) <= budget_mm
 
-  var draft = Draft(prints, rolls, budget_mm), at = 0
-  while at < prints.size {
-    invariant at >= 0 and draft.budget_mm() == budget_mm
-    invariant every piece: Piece {
-      draft.copies_of(piece) == Int(piece.id < at and is_from(prints, piece))
-    }
+  var draft = Draft(prints, rolls, budget_mm)
+  while draft.offered < prints.size {
+    invariant draft.is_part_of(prints) and draft.budget_mm() == budget_mm
 
-    is_accepted = draft.offer(piece_of(at, prints[at]), prints[at])
-
-    // While everything fits, rows stay on the widest rolls, where later prints can join them.
-    if at == prints.size - 1 or not draft.refused.is_empty() { draft.settle(prints) }
-
-    // Repacking for this print can show that a higher one would have fitted, so go back to that
-    // one. This ends, since it's then accepted, and the prints above it keep their answers.
-    if is_accepted and draft.first_displaced(prints) is some(higher) {
-      draft.rewind(higher.id)
-      at = higher.id
-    } else {
-      at += 1
-    }
+    draft.advance(prints)
   }
 
+  // Until now rows have stayed on the widest rolls, where later prints could join them.
+  draft.spare_wide_rolls()
   draft.layout(prints, rolls)
 }
 
@@ -105,12 +92,17 @@ fn piece_of(at: Int, print: Print) -> Piece {
 }
 
 // A layout in the making. Prints and rolls are known by their positions in `plan`'s lists.
-type Draft { by_paper: Map<Text, Packing>, left_mm: Int, refused: List<(Piece, Reason)> = [] }
+type Draft {
+  by_paper: Map<Text, Packing>,
+  left_mm: Int,
+  offered: Size = 0,  // how many prints have been accepted or refused
+  refused: List<(Piece, Reason)> = [],
+}
   claim @left_mm >= 0
 
 fn Draft.new(prints: [Print], rolls: [(Text, Roll)], budget_mm: Int) -> Draft {
   proved require budget_mm >= 0
-  claim result.budget_mm() == budget_mm and every piece: Piece { result.copies_of(piece) == 0 }
+  claim result.budget_mm() == budget_mm and result.is_part_of(prints)
 
   var by_paper = Map<Text, Packing>()
   for print in prints {
@@ -139,15 +131,38 @@ fn Draft.packing(self, print: Print) -> edit Packing {
   @by_paper.get(print.paper) else panic("each paper in the list has a packing")
 }
 
-// Returns whether the piece was accepted.
-fn Draft.offer(edit self, piece: Piece, print: Print) -> Bool {
-  proved require @copies_of(piece) == 0 and every other: Piece { @copies_of(other) <= 1 }
-  claim every other: Piece {
-    @copies_of(other) == (old self).copies_of(other) + Int(other == piece)
+// Takes the next print of the list into account. If it's refused, the layout stays as it is.
+fn Draft.advance(edit self, prints: [Print]) {
+  proved require @is_part_of(prints) and @offered < prints.size
+  claim @is_part_of(prints) and @budget_mm() == (old self).budget_mm()
+
+  end = @offered + 1
+  while @offered < end {
+    invariant @is_part_of(prints) and @budget_mm() == (old self).budget_mm()
+
+    // A refusal moves nothing, so it can't show room for a print that was refused before.
+    at = @offered
+    var from = if @offer(prints) { 0 } else { at }
+
+    // A long list's packing isn't always the best, so a refused print may turn out to have room.
+    // Going back to it ends, since it's then accepted, and the prints above it keep their answers.
+    while @rewound_to_room(prints, from) is some(above) {
+      invariant @is_part_of(prints) and @budget_mm() == (old self).budget_mm()
+
+      self = above
+      _ = @offer(prints)
+      from = 0
+    }
   }
+}
 
-  claim @budget_mm() == (old self).budget_mm()
+// Returns whether the next print was accepted.
+fn Draft.offer(edit self, prints: [Print]) -> Bool {
+  proved require @is_part_of(prints) and @offered < prints.size
+  claim @is_part_of(prints) and @budget_mm() == (old self).budget_mm()
 
+  (piece, print) = (piece_of(@offered, prints[@offered]), prints[@offered])
+  @offered += 1
   grown = @packing(print).with_piece(piece) else {
     @refused.push((piece, :out_of_paper))
     return false
@@ -164,67 +179,41 @@ fn Draft.offer(edit self, piece: Piece, print: Print) -> Bool {
   true
 }
 
-// A long list's packing isn't always the best, so repacking it or moving its rows to narrower rolls
-// can open up room. That goes to the refused prints, before any that rank lower are offered.
-fn Draft.settle(edit self, prints: [Print]) {
-  claim @rearranges(old self)
-
-  loop {
-    @spare_wide_rolls()
-    refused_before = @refused.size
-    @retry_refused(prints)
-    if @refused.size == refused_before { return }
-  }
-}
-
 fn Draft.spare_wide_rolls(edit self) {
   claim @rearranges(old self)
 
   for _, edit packing in @by_paper { packing.spare_wide_rolls() }
 }
 
-fn Draft.retry_refused(edit self, prints: [Print]) {
-  claim @rearranges(old self)
+// Whether the piece has a place that's within the budget, and moves no other piece.
+fn Draft.has_room_for(self, piece: Piece, print: Print) -> Bool {
+  @packing(print).cheapest_addition(piece) is some(addition) and addition.extra_mm <= @left_mm
+}
 
-  for done, (piece, reason) in replace(edit @refused, []) {
-    invariant @budget_mm() == (old self).budget_mm()
-    invariant every other: Piece {
-      @copies_of(other)
-        == (old self).copies_packed(other) + (old @refused)[..done].count(((it, _)) => it == other)
-    }
-
-    print = prints[piece.id]
-    if @room_for(piece, print) is some(addition) {
-      @left_mm -= addition.extra_mm
-      @packing(print).add(addition)
-    } else {
-      @refused.push((piece, reason))
-    }
+// Looks for the highest refused piece, from this position on, that would have room in the finished
+// layout if the ones below it were taken out. Returns what would be left of the layout then.
+fn Draft.rewound_to_room(self, prints: [Print], from: Int) -> Draft? {
+  proved require @is_part_of(prints)
+  claim if result is some(above) {
+    above.is_part_of(prints) and above.offered < prints.size and above.budget_mm() == @budget_mm()
   }
-}
 
-// A place for the piece that's within the budget, and moves no other piece.
-fn Draft.room_for(self, piece: Piece, print: Print) -> Addition? {
-  addition = try @packing(print).cheapest_addition(piece)
-  if addition.extra_mm <= @left_mm { addition } else { none }
-}
-
-// The highest refused piece that would have room if the ones below it were taken out.
-fn Draft.first_displaced(self, prints: [Print]) -> Piece? {
-  claim if result is some(piece) { @copies_of(piece) > 0 }
-
+  if not @refused.any(((piece, _)) => piece.id >= from) { return none }
+  var finished = copy self
+  finished.spare_wide_rolls()
   for (piece, _) in @refused {
-    var above = copy self
+    if piece.id < from { continue }
+    var above = copy finished
     above.rewind(piece.id)
-    if above.room_for(piece, prints[piece.id]) is not none { return piece }
+    if above.has_room_for(piece, prints[piece.id]) { return above }
   }
 
   none
 }
 
 // Forgets the prints from this position on. The others stay in their rows.
-fn Draft.rewind(edit self, at: Int) {
-  claim @budget_mm() == (old self).budget_mm()
+fn Draft.rewind(edit self, at: Size) {
+  claim @offered == at and @budget_mm() == (old self).budget_mm()
   claim every piece: Piece {
     @copies_of(piece) == if piece.id < at { (old self).copies_of(piece) } else { 0 }
   }
@@ -237,6 +226,7 @@ fn Draft.rewind(edit self, at: Int) {
   }
 
   @left_mm += freed_mm
+  @offered = at
   @refused.retain(((piece, _)) => piece.id < at)
 }
 

@@ -18,9 +18,17 @@ spec fn Draft.copies_of(self, piece: Piece) -> Int {
   @copies_packed(piece) + @refused.count(((refused, _)) => refused == piece)
 }
 
+// Whether it has a piece for each print that's been offered, and no others.
+spec fn Draft.is_part_of(self, prints: [Print]) -> Bool {
+  @offered <= prints.size and every piece: Piece {
+    @copies_of(piece) == Int(piece.id < @offered and is_from(prints, piece))
+  }
+}
+
 // Whether it has just the pieces and the budget that `was` has.
 spec fn Draft.rearranges(self, was: Draft) -> Bool {
   @budget_mm() == was.budget_mm()
+    and @offered == was.offered
     and every piece: Piece { @copies_of(piece) == was.copies_of(piece) }
 }
 
