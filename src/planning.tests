@@ -675,6 +675,15 @@ test "prints of two sizes get as far as any layout does, for the least charge, i
   }
 }
 
+// The first roll is the only one of its paper.
+fn expect_least_on_first_roll(prints: [Print], rolls: [Roll], budget_mm: Int) {
+  layout = plan(prints, with_ids(rolls), budget_mm)
+  strips = layout.rows.filter(row => row.roll == "roll 0").map(row => row.strip)
+  accepted = strips.flat_map(strip => strip.placements.map(placed => placed.print))
+  least = LeastLengths(accepted, rolls[0].width_mm)
+  expect strips.sum(strip => strip.length_mm) == least.of(accepted)
+}
+
 // The other paper's prints are of many sizes, so its layout can shrink and prints can give way.
 test "two sizes cost the least whatever happens on another paper" {
   set_time_limit(120s)
@@ -683,14 +692,23 @@ test "two sizes cost the least whatever happens on another paper" {
     var sizes = few_sizes(edit rng, 2, 15).map(((a, b)) => ("matte", a, b))
     for (a, b) in few_sizes(edit rng, 16, 2) { sizes.push(("gloss", a, b)) }
     rng.shuffle(edit sizes)
-    (prints, width_mm) = (ranked(sizes), ordinary_width(edit rng))
-    rolls = with_ids([roll("matte", width_mm, 30_000), roll("gloss", 1_118, 30_000)])
-
-    layout = plan(prints, rolls, 3_000 + rng.below(4_000))
-    strips = layout.rows.filter(row => row.roll == "roll 0").map(row => row.strip)
-    accepted = strips.flat_map(strip => strip.placements.map(placed => placed.print))
-    expect strips.sum(strip => strip.length_mm) == LeastLengths(accepted, width_mm).of(accepted)
+    rolls = [roll("matte", ordinary_width(edit rng), 30_000), roll("gloss", 1_118, 30_000)]
+    expect_least_on_first_roll(ranked(sizes), rolls, 3_000 + rng.below(4_000))
   }
+}
+
+// This is rare. A search of many jobs found these.
+test "two sizes cost the least after some of them give way to a print on another paper" {
+  var rng = random.new(each(1_742, 22_027, 24_631))
+  two: List<Sides> = List.filled_by(2, _ => (3 + rng.below(5), 4 + rng.below(8)))
+  sizes: List<(Str, Side, Side)> = List.filled_by(60, _ => {
+    if rng.below(2) != 0 { return ("gloss", 10 + rng.below(30), 10 + rng.below(50)) }
+    (a, b) = two[rng.below(2)]
+    ("matte", a, b)
+  })
+
+  rolls = [roll("matte", 20, 5_000), roll("gloss", 150, 5_000)]
+  expect_least_on_first_roll(ranked(sizes), rolls, 150 + rng.below(100))
 }
 
 test "more sizes cost at most a twentieth over the least" {
