@@ -139,9 +139,9 @@ pub fn Packing.with_piece(self, piece: Piece) -> Packing? {
   proved require @copies_of(piece) == 0 and every other: Piece { @copies_of(other) <= 1 }
   claim if result is some(grown) { grown.adds_to(self, piece) }
 
-  addition = @cheapest_addition(piece) else return @repacked_with(piece)
+  addition = @cheapest_addition(piece) else return @repacked_with([piece])
   if addition.extra_mm > 0
-      and @repacked_with(piece) is some(repacked)
+      and @repacked_with([piece]) is some(repacked)
       and repacked.length_mm < @length_mm + addition.extra_mm {
     return repacked
   }
@@ -151,16 +151,29 @@ pub fn Packing.with_piece(self, piece: Piece) -> Packing? {
   grown
 }
 
-// Starts again from empty rolls.
-fn Packing.repacked_with(self, piece: Piece) -> Packing? {
-  proved require @copies_of(piece) == 0 and every other: Piece { @copies_of(other) <= 1 }
-  claim if result is some(grown) { grown.adds_to(self, piece) }
+// Packs the same pieces again, if that's shorter.
+pub fn Packing.tighten(edit self) {
+  proved require every piece: Piece { @copies_of(piece) <= 1 }
+  claim every piece: Piece { @copies_of(piece) == (old self).copies_of(piece) }
+  claim @length_mm <= old @length_mm
 
-  var empty = Packing { rolls: @rolls }, pieces: List<Piece> = [piece]
+  if @repacked_with([]) is some(repacked) and repacked.length_mm < @length_mm { self = repacked }
+}
+
+// Starts again from empty rolls.
+fn Packing.repacked_with(self, added: [Piece]) -> Packing? {
+  proved require every piece: Piece { @copies_of(piece) + added.count_of(piece) <= 1 }
+  claim if result is some(grown) {
+    every piece: Piece {
+      grown.copies_of(piece) == @copies_of(piece) + added.count_of(piece)
+    }
+  }
+
+  var empty = Packing { rolls: @rolls }, pieces = copy added
   for done, shelf in @shelves {
-    invariant every other: Piece {
-      pieces.count_of(other)
-        == Int(other == piece) + @shelves[..done].sum(it => it.copies_of(other))
+    invariant every piece: Piece {
+      pieces.count_of(piece)
+        == added.count_of(piece) + @shelves[..done].sum(it => it.copies_of(piece))
     }
 
     empty.rolls[shelf.roll].left_mm += shelf.length_mm

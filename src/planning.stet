@@ -151,6 +151,7 @@ fn Draft.advance(edit self, prints: [Print]) {
 
       self = above
       _ = @offer(prints)
+      @tighten()
       from = 0
     }
   }
@@ -177,6 +178,21 @@ fn Draft.offer(edit self, prints: [Print]) -> Bool {
   @left_mm -= extra_mm
   @by_paper[print.paper] = grown
   true
+}
+
+// Rows that pieces have been taken out of may be longer than the rest need.
+fn Draft.tighten(edit self) {
+  proved require every piece: Piece { @copies_of(piece) <= 1 }
+  claim @rearranges(old self)
+
+  var freed_mm = 0
+  for _, edit packing in @by_paper {
+    loose_mm = packing.length_mm
+    packing.tighten()
+    freed_mm += loose_mm - packing.length_mm
+  }
+
+  @left_mm += freed_mm
 }
 
 fn Draft.spare_wide_rolls(edit self) {
