@@ -108,3 +108,25 @@ test "nor does it change what five sizes cost" {
     expect order.int_at("charge_mm") == alone.int_at("charge_mm")
   })
 }
+
+test "an allowance that's just a list's price buys it" {
+  (sizes, price_mm) = each(
+    (series(5, 130, 180) + series(5, 100, 150) + series(5, 200, 300), 480),
+    (
+      series(1, 600, 600)
+        + series(10, 200, 300)
+        + series(2, 500, 700)
+        + series(6, 500, 500)
+        + series(9, 130, 180),
+      3_380,
+    ),
+  )
+
+  with_server(() => {
+    awa = open_shop([1_118], 28_000)
+    expect_whole(awa.client.post("/previews", list_of(sizes, "rag")), price_mm)
+    _ = signed_in("director").grant(awa, price_mm - 28_000)
+    expect_whole(awa.order(sizes, "rag"), price_mm)
+    expect awa.left_mm() == 0
+  })
+}
