@@ -777,3 +777,39 @@ test "nor does it change a long list, on one paper or two" {
     for job in [long_job(seed), long_mixed_job(seed)] { expect_hopeless_prints_ignored(job, seed) }
   }
 }
+
+// Too many sizes to search, on one paper or two. The rolls may be too short for them.
+fn varied_order(edit rng: random.Rng) -> (List<Print>, List<(Text, Roll)>) {
+  papers: List<Text> = if rng.below(4) == 0 { ["matte", "matte", "gloss"] } else { ["matte"] }
+  rolls = List.filled_by(rng.below(3), _ => roll("matte", 70 + rng.below(150), 50 + rng.below(150)))
+  others = [roll("matte", 100 + rng.below(100), 50 + rng.below(400)), roll("gloss", 100, 500)]
+  (random_prints(edit rng, 15 + rng.below(20), papers), with_ids(rolls + others))
+}
+
+test "a list that an ample allowance buys whole gets that layout for any allowance that covers it" {
+  set_time_limit(120s)
+  for seed in 0..200 {
+    var rng = random.new(seed)
+    (prints, rolls) = varied_order(edit rng)
+    ample = plan(prints, rolls, 10_000)
+    if not ample.left_out.is_empty() { continue }
+    for spare_mm in [0, 1 + rng.below(5)] {
+      expect plan(prints, rolls, ample.length_mm() + spare_mm) == ample
+    }
+  }
+}
+
+test "no print that ranks below such a list, or that can't be had, pushes any of it out" {
+  set_time_limit(120s)
+  for seed in 0..200 {
+    var rng = random.new(seed)
+    (prints, rolls) = varied_order(edit rng)
+    higher = prints[..prints.size - 1 - rng.below(3)]
+    ample = plan(higher, rolls, 10_000)
+    if not ample.left_out.is_empty() { continue }
+    var longer = copy prints
+    misfit = on_matte([(300, 300), (5, ample.length_mm() + 300)])[rng.below(2)]
+    longer.insert(rng.below(prints.size), Print { ..misfit, rank: 0 })
+    expect plan(longer, rolls, ample.length_mm()).accepted().starts_with(ample.accepted())
+  }
+}
