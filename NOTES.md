@@ -34,6 +34,8 @@ There are none.
 16. Only a curator changes a roll's width.
 17. Any role that's given can be taken away again.
 18. A print that's too wide, or on an unknown paper, costs me nothing and pushes out none of my others.
+19. If an ample allowance buys my whole list for some charge, then so does any allowance of at least that
+    charge, on the same rolls.
 
 ## Other rules
 ### People

@@ -76,6 +76,12 @@ pub fn Packing.new(rolls: [Stock]) -> Packing {
   Packing { rolls: rolls.sorted_by(roll => (roll.width_mm, roll.left_mm)) }
 }
 
+// The length that its pieces would take on the widest roll, if nothing were wasted.
+pub fn Packing.least_mm(self) -> Int {
+  widest = @rolls.last() else return 0
+  @shelves.sum(shelf => shelf.spots.sum(spot => spot.piece.area())) / widest.width_mm
+}
+
 // Length costs the same on every roll, so a row starts where it has the most room to fill.
 fn Packing.widest_roll(self, width_mm: Int, length_mm: Int) -> Int? {
   @rolls.find_last_where(roll => roll.holds(width_mm, length_mm))

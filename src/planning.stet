@@ -41,7 +41,7 @@ pub fn plan(prints: [Print], rolls: [(Text, Roll)], budget_mm: Int) -> Layout {
   // The rows are never longer than what there is to spend.
   claim result.rows.sum(row => row.strip.length_mm) <= budget_mm
 
-  var draft = Draft(prints, rolls, budget_mm)
+  var draft = covered_start(prints, rolls, budget_mm)
   while draft.offered < prints.size {
     invariant draft.is_part_of(prints) and draft.budget_mm() == budget_mm
 
@@ -51,6 +51,34 @@ pub fn plan(prints: [Print], rolls: [(Text, Roll)], budget_mm: Int) -> Layout {
   // Until now rows have stayed on the widest rolls, where later prints could join them.
   draft.spare_wide_rolls()
   draft.layout(prints, rolls)
+}
+
+// One more print can make a long list's layout shorter, so a budget may cover a list although it
+// didn't cover the first part. So this goes down the list on credit, just as an ample budget would,
+// and returns the last draft that's within the real one and has everything that could be had.
+//
+// It looks at every part of the list, and not just the whole, so that a lower print never takes
+// away what the higher ones would have got without it.
+fn covered_start(prints: [Print], rolls: [(Text, Roll)], budget_mm: Int) -> Draft {
+  proved require budget_mm >= 0
+  claim result.is_part_of(prints) and result.budget_mm() == budget_mm
+
+  credit_mm: Size = rolls.sum(((_, roll)) => roll.left_mm())
+  var start = Draft(prints, rolls, budget_mm)
+  var ample = Draft { ..start, left_mm: budget_mm + credit_mm }
+  while ample.offered < prints.size and ample.least_mm() <= budget_mm {
+    invariant start.is_part_of(prints) and start.budget_mm() == budget_mm
+    invariant ample.is_part_of(prints) and ample.budget_mm() == budget_mm + credit_mm
+
+    // While no credit is needed, it's also the start if the rolls have run out.
+    is_in_step = ample.offered == start.offered
+    ample.advance(prints)
+    if ample.left_mm >= credit_mm and (is_in_step or ample.has_all_it_could()) {
+      start = Draft { ..ample, left_mm: ample.left_mm - credit_mm }
+    }
+  }
+
+  start
 }
 
 // Lays out all of a spoiled strip's prints again, or returns none if they don't all fit.
@@ -95,7 +123,8 @@ fn piece_of(at: Int, print: Print) -> Piece {
 type Draft {
   by_paper: Map<Text, Packing>,
   left_mm: Int,
-  offered: Size = 0,  // how many prints have been accepted or refused
+  hopeless: Set<Int> = Set(),  // the prints that would be refused even if each were ordered alone
+  offered: Size = 0,           // how many prints have been accepted or refused
   refused: List<(Piece, Reason)> = [],
 }
   claim @left_mm >= 0
@@ -113,7 +142,13 @@ fn Draft.new(prints: [Print], rolls: [(Text, Roll)], budget_mm: Int) -> Draft {
     }
   }
 
-  Draft { by_paper, left_mm: budget_mm }
+  empty = Draft { by_paper, left_mm: budget_mm }
+  var hopeless = Set<Int>()
+  for at, print in prints {
+    if not empty.has_room_for(piece_of(at, print), print) { hopeless.add(at) }
+  }
+
+  Draft { ..empty, hopeless }
 }
 
 fn stock_of(paper: Str, rolls: [(Text, Roll)]) -> List<Stock> {
@@ -129,6 +164,15 @@ fn stock_of(paper: Str, rolls: [(Text, Roll)]) -> List<Stock> {
 
 fn Draft.packing(self, print: Print) -> edit Packing {
   @by_paper.get(print.paper) else panic("each paper in the list has a packing")
+}
+
+fn Draft.has_all_it_could(self) -> Bool { @refused.all(((piece, _)) => @hopeless.has(piece.id)) }
+
+// No layout of the accepted prints is shorter than this.
+fn Draft.least_mm(self) -> Int {
+  var least_mm = 0
+  for _, packing in @by_paper { least_mm += packing.least_mm() }
+  least_mm
 }
 
 // Takes the next print of the list into account. If it's refused, the layout stays as it is.
@@ -170,7 +214,7 @@ fn Draft.offer(edit self, prints: [Print]) -> Bool {
   }
 
   extra_mm = grown.length_mm - @packing(print).length_mm
-  if extra_mm > @left_mm {
+  if extra_mm > @left_mm or @hopeless.has(piece.id) {
     @refused.push((piece, :over_allowance))
     return false
   }
@@ -214,11 +258,11 @@ fn Draft.rewound_to_room(self, prints: [Print], from: Int) -> Draft? {
     above.is_part_of(prints) and above.offered < prints.size and above.budget_mm() == @budget_mm()
   }
 
-  if not @refused.any(((piece, _)) => piece.id >= from) { return none }
+  suspects = @refused.filter(((piece, _)) => piece.id >= from and not @hopeless.has(piece.id))
+  if suspects.is_empty() { return none }
   var finished = copy self
   finished.spare_wide_rolls()
-  for (piece, _) in @refused {
-    if piece.id < from { continue }
+  for (piece, _) in suspects {
     var above = copy finished
     above.rewind(piece.id)
     if above.has_room_for(piece, prints[piece.id]) { return above }
