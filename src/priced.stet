@@ -115,8 +115,10 @@ type RowSearch {
   tries: Int = 0,
 }
 
-// `worth` is that of `row`. This goes as deep as there are sizes.
+// `worth` is that of `row`.
 fn RowSearch.fill(edit self, turns: [Turn], left: [Int], gap_mm: Int, worth: F64) {
+  claim terminates
+
   for done, Turn { at, across_mm, density, .. } in turns {
     if across_mm > gap_mm { continue }
     if worth + density * F64(gap_mm) <= @best_worth { break }
@@ -124,6 +126,7 @@ fn RowSearch.fill(edit self, turns: [Turn], left: [Int], gap_mm: Int, worth: F64
       if @tries >= max_row_tries { return }
       used_mm = count * across_mm
       @row.push(Share { at, count })
+      // allow(deep-input): each call takes another size, and an order has at most 200.
       @fill(turns[done + 1..], left, gap_mm - used_mm, worth + density * F64(used_mm))
       _ = @row.pop()
       @tries += 1

@@ -138,6 +138,12 @@ pub fn State.widest_queued_mm(self, roll: Str) -> Int {
 
   var widest_mm = 0
   for entry in @rows.all_with_key(it => it.queue, roll) {
+    invariant every id: Text {
+      if @rows.row(id) is some(row) and row.roll == roll and not row.is_printed {
+        _rest.rows_left().has(id) or row.strip.width_mm <= widest_mm
+      }
+    }
+
     widest_mm = max(widest_mm, entry.value().strip.width_mm)
   }
 
