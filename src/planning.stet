@@ -126,6 +126,10 @@ type Draft {
   hopeless: Set<Int> = Set(),  // the prints that would be refused even if each were ordered alone
   offered: Size = 0,           // how many prints have been accepted or refused
   refused: List<(Piece, Reason)> = [],
+
+  // The papers and sizes that have been refused since the layout last changed. Packing a series
+  // again for each of its prints would be slow, and would give the same answer.
+  refused_sizes: Map<(Text, Int, Int), Reason> = Map(),
 }
   claim @left_mm >= 0
 
@@ -208,20 +212,32 @@ fn Draft.offer(edit self, prints: [Print]) -> Bool {
 
   (piece, print) = (piece_of(@offered, prints[@offered]), prints[@offered])
   @offered += 1
-  grown = @packing(print).with_piece(piece) else {
-    @refused.push((piece, :out_of_paper))
-    return false
+  size: (Text, Int, Int) = (print.paper, piece.width_mm, piece.height_mm)
+  reason = @refused_sizes.get(size) else @try_to_accept(piece, print) else {
+    @refused_sizes.clear()
+    return true
   }
 
-  extra_mm = grown.length_mm - @packing(print).length_mm
-  if extra_mm > @left_mm or @hopeless.has(piece.id) {
-    @refused.push((piece, :over_allowance))
-    return false
+  @refused_sizes[size] = reason
+  @refused.push((piece, reason))
+  false
+}
+
+// Returns why not, if the piece can't be accepted.
+fn Draft.try_to_accept(edit self, piece: Piece, print: Print) -> Reason? {
+  proved require @copies_of(piece) == 0 and every other: Piece { @copies_of(other) <= 1 }
+  claim @offered == old @offered and @budget_mm() == (old self).budget_mm()
+  claim every other: Piece {
+    @copies_of(other) == (old self).copies_of(other) + Int(other == piece and result is none)
   }
+
+  grown = @packing(print).with_piece(piece) else return :out_of_paper
+  extra_mm = grown.length_mm - @packing(print).length_mm
+  if extra_mm > @left_mm or @hopeless.has(piece.id) { return :over_allowance }
 
   @left_mm -= extra_mm
   @by_paper[print.paper] = grown
-  true
+  none
 }
 
 // Rows that pieces have been taken out of may be longer than the rest need.
@@ -287,6 +303,7 @@ fn Draft.rewind(edit self, at: Size) {
 
   @left_mm += freed_mm
   @offered = at
+  @refused_sizes.clear()
   @refused.retain(((piece, _)) => piece.id < at)
 }
 

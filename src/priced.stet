@@ -126,6 +126,7 @@ fn RowSearch.fill(edit self, turns: [Turn], left: [Int], gap_mm: Int, worth: F64
       if @tries >= max_row_tries { return }
       used_mm = count * across_mm
       @row.push(Share { at, count })
+
       // allow(deep-input): each call takes another size, and an order has at most 200.
       @fill(turns[done + 1..], left, gap_mm - used_mm, worth + density * F64(used_mm))
       _ = @row.pop()
