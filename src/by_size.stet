@@ -11,9 +11,7 @@ fn Packing.add_by_size(edit self, edit pieces: List<Piece>) {
       == (old self).copies_of(piece) + (old pieces).count_of(piece)
   }
 
-  var widths = @rolls_to_search(pieces).map(at => @rolls[at].width_mm)
-  widths.dedup()
-  for width_mm in widths.first_items(max_planned_widths) {
+  for width_mm in @widths_to_plan(pieces) {
     if @can_search(pieces) { return }
 
     // The widest pieces go first, since they have the fewest rolls to choose from.
@@ -24,6 +22,20 @@ fn Packing.add_by_size(edit self, edit pieces: List<Piece>) {
       if @rolls[roll].width_mm >= width_mm { @add_shelf(take_shelf(edit pieces, pattern, roll)) }
     }
   }
+}
+
+// The widest that could help, or none if they're all so nearly finished that it isn't worth the
+// time.
+fn Packing.widths_to_plan(self, pieces: [Piece]) -> List<Int> {
+  useful = @rolls_to_search(pieces).map(at => @rolls[at])
+  var widths = useful.map(roll => roll.width_mm)
+  widths.dedup()
+  if widths.size <= max_planned_widths { return widths }
+
+  widths.truncate(max_planned_widths)
+  room =
+    useful.sum(roll => if widths.has(roll.width_mm) { roll.width_mm * roll.left_mm } else { 0 })
+  if 2 * room >= pieces.sum(piece => piece.area()) { widths } else { [] }
 }
 
 fn take_shelf(edit pieces: List<Piece>, pattern: Pattern, roll: Int) -> Shelf {
