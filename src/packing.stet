@@ -189,9 +189,9 @@ fn Packing.repacked_with(self, added: [Piece]) -> Packing? {
   empty.with_all(pieces)
 }
 
-// A list that's too long to search is packed in two ways. Going by size is usually the shorter, and
-// going a row at a time makes better use of rolls that are nearly finished.
-fn Packing.with_all(self, take pieces: List<Piece>) -> Packing? {
+// Returns none if it finds no room. A list that's too long to search is packed in two ways. Going
+// by size is usually the shorter, and going a row at a time is better on nearly finished rolls.
+pub fn Packing.with_all(self, take pieces: List<Piece>) -> Packing? {
   proved require every piece: Piece { pieces.count_of(piece) <= 1 }
   claim if result is some(grown) {
     every piece: Piece {

@@ -97,8 +97,17 @@ pub fn plan_reprint(strip: Strip, rolls: [(Text, Roll)], budget_mm: Int) -> List
     return [PlannedRow { roll: id, strip }]
   }
 
-  layout = plan(strip.placements.map(placed => placed.print), rolls, budget_mm)
-  if layout.left_out.is_empty() { layout.rows } else { none }
+  // It's all or none, so the prints are packed once, and not again for each. A strip has one paper.
+  prints = strip.placements.map(placed => placed.print)
+  paper = try prints.first()?.paper
+  pieces = List.filled_by(prints.size, at => piece_of(at, prints[at]))
+  packing = try Packing(stock_of(paper, rolls)).with_all(pieces)
+  if packing.length_mm > budget_mm { return none }
+
+  var draft = Draft { by_paper: Map(), left_mm: budget_mm - packing.length_mm }
+  draft.by_paper[paper] = packing
+  draft.spare_wide_rolls()
+  draft.layout(prints, rolls).rows
 }
 
 fn strip_of(shelf: Shelf, prints: [Print]) -> Strip {
@@ -256,7 +265,7 @@ fn Draft.tighten(edit self) {
 }
 
 fn Draft.spare_wide_rolls(edit self) {
-  claim @rearranges(old self)
+  claim @rearranges(old self) and @refused == old @refused
 
   for _, edit packing in @by_paper { packing.spare_wide_rolls() }
 }
@@ -325,7 +334,7 @@ fn Draft.layout(self, prints: [Print], rolls: [(Text, Roll)]) -> Layout {
     every placed in row.strip.placements { prints.has(placed.print) }
   }
 
-  claim result.accounts_for(prints)
+  claim result.accounts_for(prints) and result.left_out.size == @refused.size
   claim result.rows.sum(row => row.strip.length_mm) <= @budget_mm()
 
   shelves = @shelves()

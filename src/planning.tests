@@ -813,3 +813,18 @@ test "no print that ranks below such a list, or that can't be had, pushes any of
     expect plan(longer, rolls, ample.length_mm()).accepted().starts_with(ample.accepted())
   }
 }
+
+test "a row of two sizes is laid out again in the least length, and not with a millimeter less" {
+  for seed in 0..50 {
+    var rng = random.new(seed), strip = Strip()
+    (prints, width_mm) = (on_matte(few_sizes(edit rng, 2, 20)), ordinary_width(edit rng))
+    for print in prints { strip.add(print, false) }
+    if strip.width_mm <= width_mm { continue }
+
+    (rolls, least_mm) =
+      (ordinary_rolls(edit rng, width_mm), LeastLengths(prints, width_mm).of(prints))
+    rows = plan_reprint(strip, rolls, least_mm) else panic("the reserve covers it")
+    expect rows.sum(row => row.strip.length_mm) == least_mm
+    expect plan_reprint(strip, rolls, least_mm - 1) is none
+  }
+}
