@@ -288,7 +288,7 @@ test "an accepted print gives way once the planner finds that a higher one would
 
 // These two are rare. A search of many jobs found them.
 test "a refused print gets a gap that a later repacking opens" {
-  expect_allowance_used(long_job(1_035))
+  expect_allowance_used(long_job(each(1_035, 1_290)))
 }
 
 test "a refused print gets the paper that's freed by moving rows to a narrower roll" {
@@ -673,6 +673,19 @@ test "prints of two sizes get as far as any layout does, for the least charge, i
     expect layout.accepted() == accepted.map(print => print.rank)
     expect layout.length_mm() == least.of(accepted)
   }
+}
+
+type Count = Int where 0 <= it <= 15
+
+test "two sizes cost the least where ties and exact fits are common" (
+  a: (Small, Small),
+  b: (Small, Small),
+  counts: (Count, Count),
+  width_mm: Short,
+) {
+  sizes: List<Sides> =
+    List.filled_by(counts.0 + counts.1, at => if at < counts.0 { (a.0, a.1) } else { (b.0, b.1) })
+  expect_least_on_first_roll(on_matte(sizes), [roll("matte", width_mm, 360)], 360)
 }
 
 // The first roll is the only one of its paper.
