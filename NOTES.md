@@ -1,7 +1,13 @@
 # Notes
 
 ## Open questions
-There are none.
+Each has the answer that the program gives today.
+
+- **Which allowance is "ample" in rule 19?** One that's no limit, so a list has one price on given rolls.
+  A little less than that price can still buy a long list of many sizes whole, if leaving a print out
+  for a while leads to a shorter layout. That lower charge isn't then promised to a smaller allowance.
+  At 1 mm under the price, 9 of 12,500 drawn lists were bought whole, and one of those wasn't again at
+  its new charge. Refusing the print instead would break rule 5.
 
 ## Rules that must always hold
 1. No print overlaps another, or runs off the side or the end of its roll. Every row that's still to be
@@ -68,8 +74,8 @@ There are none.
 - No room is added for the blade or the printer. Prints touch, and a roll's width and length are what
   can be printed on.
 - A row goes on the narrowest roll that holds it, and of those on the one that's nearest its end.
-- A long list of mixed sizes may cost a little more than the least, or lose a print that would just
-  fit, as README.md says.
+- A long list of three or more sizes, or one on a nearly finished roll, may cost a little more than the
+  least, or lose a print that would just fit, as README.md says.
 
 ### Printing and cancelling
 - A roll is printed from its start. Printing a row, or recording that it's spoiled, marks it and every

@@ -123,21 +123,42 @@ there, as "ß" becomes "ss".
 ## How good the layouts are
 If an order has up to ten prints on each paper, the service searches every arrangement, so the charge
 is the least that rows allow. That number drops if a paper has five or more nearly finished rolls,
-which are those with less left than the prints' longer sides, end to end. A paper's prints also get
-the least length, however many there are, if they're all of one size and its widest roll isn't nearly
-finished. Other lists get a good layout that may not be the shortest, and so may leave out a print
-that a better one would hold. The largest order takes about 20 ms, and has taken up to 0.7 s on a
-thousand nearly finished rolls.
+which are those with less left than the prints' longer sides, end to end. A paper's accepted prints
+also get the least length, however many there are and however they're ranked, if they're of one or two
+sizes and its widest roll isn't nearly finished. A size counts its border, and is the same when turned.
 
-Bringing paper while 1,000 rows of ten prints wait takes about half a second. It has taken 11 s when
-each had to be laid out again on a thousand nearly finished rolls, and none quite fitted. Other
-requests may wait for it, and after 60 s it's refused and saves nothing.
+Other lists get a good layout that may not be the shortest, and so may leave out a print that a better
+one would hold. This is how far over the least they were on one long roll, 610 to 1,524 mm wide. The
+worst excess that was measured is 8.4%.
+
+| Lists of 11 to 200 prints | How many | Average | Worst |
+|-|-|-|-|
+| Three sizes | 24,000 | 0.01% | 2.8% |
+| Up to seven sizes | 24,000 | 0.03% | 6.9% |
+| More, up to every print a different size | 1,500 | 1.1% | 8.4% |
+
+The last line is against a length that no layout can beat, since the least wasn't known. The excess on
+nearly finished rolls wasn't measured, and may be greater.
+
+A print that's `too_wide`, on an `unknown_paper` or longer than the whole allowance changes neither the
+charge nor which of the others are accepted. If an ample allowance buys a whole list for some charge,
+then any allowance of at least that charge buys it in the same layout, on the same rolls.
+
+An order of 200 prints on a few rolls takes 0.1 to 0.2 s. The slowest that a search found took 0.6 s, on
+rolls that were nearly finished. On a thousand such rolls it takes about 0.4 s, and a list that's made to
+be slow there can take several seconds.
+
+Bringing paper while 1,000 rows of ten prints wait takes about half a second, and up to 3 s if each has
+46 prints to lay out again. It has taken 11 s when each had to be laid out again on a thousand nearly
+finished rolls, and none quite fitted. Other requests may wait for it, and after 60 s it's refused and
+saves nothing.
 
 Cancelling with 1,000 rows of ten prints behind takes about 50 ms, and printing them about 0.1 s. With
 100,000 rows of one print, each takes 3 or 4 s. With 200,000, cancelling, printing and spoiling get 413
-and save nothing, since one change can't hold that many. The printer can still mark them in parts. A cancel
-can also get 413 when very many prints lie behind it in few rows, as with 2,000 rows of 200 prints.
-Narrowing a roll looks at all of its unprinted rows, and takes about 0.6 s for 200,000.
+and save nothing, since one change can't hold that many. The printer can still mark them in parts. A
+cancel can also get 413 when very many prints lie behind it, even in few rows, as with 2,000 rows of 200
+prints that have long titles. Narrowing a roll looks at all of its unprinted rows, and takes about 0.6 s
+for 200,000.
 
 ## What's proved, and what isn't
 ### Proved of the saved data, whichever route changes it
@@ -219,9 +240,11 @@ It's no secret how much paper an order took, since every member can see what's l
 ### Only tested
 - That the charge is the least possible, and that each print is accepted if there's room for it. Lists
   of up to ten prints on a paper are compared with a separate search of every layout, on one roll or
-  several, and so are series of up to 40 prints of one size. For other lists, the tests only ask that
-  no print is left out while there's plainly room, counting the room that lower prints have. Such a
-  list has been charged over a third more than the least, as REVIEWS.md shows.
+  several, and so are lists of up to 200 prints of one or two sizes. Lists of up to six sizes are drawn
+  and held to within 5% of that search. For other lists, the tests only ask that no print is left out
+  while there's plainly room, counting the room that lower prints have.
+- That a print that's too wide or on an unknown paper changes nothing for the others, and that an
+  allowance of just a list's price buys it.
 - That a lower print never pushes out a higher one, and that a row goes on the narrowest roll.
 - That a reply shows no row twice, and so that the lengths in it add up to its charge.
 - That an order shows each row's `status`, such as that it's waiting for a reprint.

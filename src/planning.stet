@@ -70,7 +70,7 @@ fn covered_start(prints: [Print], rolls: [(Text, Roll)], budget_mm: Int) -> Draf
     invariant start.is_part_of(prints) and start.budget_mm() == budget_mm
     invariant ample.is_part_of(prints) and ample.budget_mm() == budget_mm + credit_mm
 
-    // While no credit is needed, it's also the start if the rolls have run out.
+    // Until it first needs credit, it will do even if the rolls have had no room for some print.
     is_in_step = ample.offered == start.offered
     ample.advance(prints)
     if ample.left_mm >= credit_mm and (is_in_step or ample.has_all_it_could()) {
