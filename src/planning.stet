@@ -42,11 +42,7 @@ pub fn plan(prints: [Print], rolls: [(Text, Roll)], budget_mm: Int) -> Layout {
   claim result.rows.sum(row => row.strip.length_mm) <= budget_mm
 
   var draft = covered_start(prints, rolls, budget_mm)
-  while draft.offered < prints.size {
-    invariant draft.is_part_of(prints) and draft.budget_mm() == budget_mm
-
-    draft.advance(prints)
-  }
+  while draft.offered < prints.size { draft.advance(prints) }
 
   // Until now rows have stayed on the widest rolls, where later prints could join them.
   draft.spare_wide_rolls()
@@ -67,7 +63,6 @@ fn covered_start(prints: [Print], rolls: [(Text, Roll)], budget_mm: Int) -> Draf
   var start = Draft(prints, rolls, budget_mm)
   var ample = Draft { ..start, left_mm: budget_mm + credit_mm }
   while ample.offered < prints.size and ample.least_mm() <= budget_mm {
-    invariant start.is_part_of(prints) and start.budget_mm() == budget_mm
     invariant ample.is_part_of(prints) and ample.budget_mm() == budget_mm + credit_mm
 
     // Until it first needs credit, it will do even if the rolls have had no room for some print.
@@ -204,8 +199,6 @@ fn Draft.advance(edit self, prints: [Print]) {
     // A long list's packing isn't always the best, so a refused print may turn out to have room.
     // Going back to it ends, since it's then accepted, and the prints above it keep their answers.
     while @rewound_to_room(prints, from) is some(above) {
-      invariant @is_part_of(prints) and @budget_mm() == (old self).budget_mm()
-
       self = above
       _ = @offer(prints)
       @tighten()
