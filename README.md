@@ -140,8 +140,8 @@ worst excess that was measured is 8.4%.
 The last line is against a length that no layout can beat, since the least wasn't known. The excess on
 nearly finished rolls wasn't measured, and may be greater.
 
-A print that's `too_wide`, on an `unknown_paper` or longer than the whole allowance changes neither the
-charge nor which of the others are accepted. If an ample allowance buys a whole list for some charge,
+A print that's `too_wide`, on an `unknown_paper` or over the allowance even on its own changes neither
+the charge nor which of the others are accepted. If an ample allowance buys a whole list for some charge,
 then any allowance of at least that charge buys it in the same layout, on the same rolls.
 
 An order of 200 prints on a few rolls takes 0.1 to 0.2 s. The slowest that a search found took 0.6 s, on
