@@ -1,6 +1,6 @@
 import tasks
 import server/scenarios
-import ./scenes { hire, sign_up, signed_in, with_server }
+import ./scenes { column, exhibitor, hire, sign_up, signed_in, with_server }
 
 with scenarios
 
@@ -48,6 +48,20 @@ test "a curator can't grant paper that isn't there, or take back more than is le
     expect director.grant(awa, -1_001).text_at("error") == "already_spent"
     expect director.grant(awa, -1_000).int_at("left_mm") == 0 and director.reserve_mm() == 1_000
     expect director.client.post("/exhibitors/nobody/grants", `{"length_mm":1}`).status() == 404
+  })
+}
+
+test "a grant's note may have 1,000 bytes" {
+  with_server(() => {
+    director = signed_in("director")
+    _ = director.add_roll("rag", 610, 30_000)
+    (awa, longest) = (exhibitor("awa", 1_000), "é".repeat(500))
+    for (note, status) in [("{longest}a", 400), (longest, 201)] {
+      grant = json.object().put("length_mm", 1).put("note", note).finish()
+      expect director.client.post("/exhibitors/{awa.id}/grants", grant).status() == status
+    }
+
+    expect column(awa.client.get("/exhibitors/{awa.id}/grants"), "items", "note") == ["", longest]
   })
 }
 

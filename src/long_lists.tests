@@ -46,6 +46,31 @@ test "two sizes cost the same when they're shuffled together" {
   with_server(() => expect_whole(open_shop([914], 28_000).order(sizes, "rag"), 10_160))
 }
 
+test "prints that are one size with their borders, or when turned, count as one size" {
+  prints = List.filled(10, `{"paper":"rag","width_mm":500,"height_mm":700}`)
+    + List.filled(10, `{"paper":"rag","width_mm":660,"height_mm":460,"border_mm":20}`)
+    + List.filled(20, `{"paper":"rag","width_mm":560,"height_mm":560,"border_mm":20}`)
+  with_server(() => {
+    order = open_shop([1_118], 14_000).client.post("/orders", "\{\"prints\":[{prints.join(",")}]}")
+    expect_whole(order, 14_000)
+    expect order.int_at("rows.size") == 20
+  })
+}
+
+test "a series fills the end of a wide roll, and goes on along a narrow one" {
+  with_server(() => {
+    director = signed_in("director")
+    wide = director.add_roll("rag", 1_118, 1_400).text_at("id")
+    narrow = director.add_roll("rag", 610, 30_000).text_at("id")
+    order = exhibitor("awa", 10_000).order(series(12, 500, 700), "rag")
+    expect_whole(order, 7_000)
+    expect column(order, "rows", "roll") == List.filled(2, wide) + List.filled(8, narrow)
+    expect column(order, "rows", "prints.size")
+      == List<Text>.filled(2, "2") + List<Text>.filled(8, "1")
+    expect column(order, "rows", "length_mm").all(length_mm => length_mm == "700")
+  })
+}
+
 test "a third size doesn't bring the waste back" {
   (sizes, least_mm) = each(
     (series(1, 100, 150) + forty(), 14_100),

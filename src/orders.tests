@@ -1,7 +1,7 @@
 import tasks
 import server/scenarios { anonymous }
 import server/two_worlds
-import ./scenes { exhibitor, list_of, sign_up, signed_in, with_server }
+import ./scenes { column, exhibitor, list_of, sign_up, signed_in, with_server }
 
 with scenarios
 
@@ -45,6 +45,37 @@ test "a preview shows the layout that an order gets, and costs nothing" {
     for field in ["charge_mm", "left_out", "rows.0.roll", "rows.0.length_mm", "rows.0.prints"] {
       expect previewed.json_at(field) == order.json_at(field)
     }
+  })
+}
+
+test "a preview that gets no print is still shown, but only to an exhibitor" {
+  with_server(() => {
+    _ = signed_in("director").add_roll("rag", 610, 30_000)
+    list = list_of([(200, 200)], "rag")
+    previewed = exhibitor("awa", 100).client.post("/previews", list)
+    expect previewed.status() == 200 and previewed.int_at("charge_mm") == 0
+    expect previewed.json_at("rows") == "[]"
+    expect column(previewed, "left_out", "reason") == ["over_allowance"]
+
+    refused = sign_up("modibo").client.post("/previews", list)
+    expect refused.status() == 403 and refused.text_at("error") == "no_allowance"
+  })
+}
+
+fn list_titled(title: Str) -> Text {
+  print = json.object().put("title", title).put("paper", "rag")
+  "\{\"prints\":[{print.put("width_mm", 100).put("height_mm", 100).finish()}]}"
+}
+
+test "a title may have 200 bytes" {
+  with_server(() => {
+    _ = signed_in("director").add_roll("rag", 610, 30_000)
+    (awa, title) = (exhibitor("awa", 1_000), "é".repeat(100))
+    expect awa.client.post("/orders", list_titled("{title}a")).status() == 400
+    expect awa.left_mm() == 1_000
+
+    order = awa.client.post("/orders", list_titled(title))
+    expect order.status() == 201 and order.text_at("rows.0.prints.0.title") == title
   })
 }
 

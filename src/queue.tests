@@ -1,5 +1,5 @@
 import server/scenarios { kill, power_loss, start }
-import ./scenes { column, open_queue, with_server }
+import ./scenes { column, exhibitor, open_queue, signed_in, with_server }
 
 with scenarios
 
@@ -64,6 +64,23 @@ test "the queue comes in pages, which miss nothing if rows are printed meanwhile
     _ = shop.printer.print(shop.b)
     rest = shop.printer.client.get("{path}&from={first.text_at("next")}")
     expect column(rest, "items", "id") == [shop.c] and rest.json_at("next") == "null"
+  })
+}
+
+test "a page of the queue has fifty rows, unless it's given a limit of 1 to 200" {
+  with_server(() => {
+    director = signed_in("director")
+    path = "/rolls/{director.add_roll("rag", 610, 30_000).text_at("id")}/queue"
+    order = exhibitor("awa", 20_000).order(List.filled(51, (600, 350)), "rag")
+    expect order.int_at("charge_mm") == 17_850
+
+    first = director.client.get(path)
+    rest = director.client.get("{path}?from={first.text_at("next")}")
+    expect first.int_at("items.size") == 50
+    expect column(rest, "items", "start_mm") == ["17500"] and rest.json_at("next") == "null"
+    for limit in [0, 201] {
+      expect director.client.get("{path}?limit={limit}").status() == 400
+    }
   })
 }
 

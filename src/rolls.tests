@@ -24,6 +24,17 @@ test "a roll needs a paper type, a width and a length" {
   })
 }
 
+test "the festival can have 1,000 rolls" {
+  set_time_limit(120s)
+  with_server(() => {
+    curator = hire("kadi", "curator")
+    for _ in 0..1_000 { expect curator.add_roll("rag", 610, 10).status() == 201 }
+    refused = curator.add_roll("rag", 610, 10)
+    expect refused.status() == 409 and refused.text_at("error") == "too_many_rolls"
+    expect curator.reserve_mm() == 10_000
+  })
+}
+
 test "a paper whose name grows when it's listed can be ordered and restocked by that name" {
   with_server(() => {
     director = signed_in("director")
