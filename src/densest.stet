@@ -34,12 +34,6 @@ fn Packing.add_all(edit self, take pieces: List<Piece>) -> Bool {
   @add_shortest(pieces)
 }
 
-fn Piece.area(self) -> Int { @width_mm * @height_mm }
-
-fn Piece.sides(self) -> Sides {
-  Sides { short_mm: min(@width_mm, @height_mm), long_mm: max(@width_mm, @height_mm) }
-}
-
 fn Shelf.has(self, piece: Piece) -> Bool {
   claim result == (@copies_of(piece) > 0)
 

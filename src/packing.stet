@@ -2,30 +2,8 @@
 // only proposes: planning.stet builds the real strips, and nothing is cut unless it fits.
 part by_size, densest, shortest, lemmas/groups
 
-import ./series { Pattern, Sides }
-
-// A print with its border. `id` is the caller's.
-pub data Piece { id: Int, width_mm: Size, height_mm: Size }
-
-pub data Spot { piece: Piece, is_turned: Bool }
-
-fn Spot.across_mm(self) -> Int {
-  if @is_turned { @piece.height_mm } else { @piece.width_mm }
-}
-
-fn Spot.along_mm(self) -> Int {
-  if @is_turned { @piece.width_mm } else { @piece.height_mm }
-}
-
-fn Piece.both_ways(self) -> [Spot; 2] {
-  [Spot { piece: self, is_turned: false }, Spot { piece: self, is_turned: true }]
-}
-
-fn spots_of(pieces: [Piece]) -> List<Spot> {
-  claim every spot in result { pieces.has(spot.piece) }
-
-  pieces.flat_map(piece => copy piece.both_ways()[..])
-}
+import ./pieces { Piece, Spot, spots_of }
+import ./series { Pattern }
 
 // What's left of a roll. `id` is the caller's.
 pub data Stock { id: Int, width_mm: Int, left_mm: Int }

@@ -1,8 +1,9 @@
 // Decides which prints of a ranked list to accept, and lays them out.
 part lemmas/planning
 
-import ./packing { Packing, Piece, Shelf, Stock }
+import ./packing { Packing, Shelf, Stock }
 import ./paper { Roll }
+import ./pieces { Piece }
 import ./strips { Print, Strip }
 
 // The planner never gives the last. It's for the prints of a row that was withdrawn.

@@ -49,12 +49,14 @@ data Turn { at: Int, across_mm: Int, along_mm: Int, until_mm: Int, density: F64 
 fn turns_of(prices: [F64], all: [Series], width_mm: Int) -> List<Turn> {
   var turns = List<Turn>()
   for at, series in all {
-    Sides { short_mm, long_mm } = series.sides
-    ways = [(short_mm, long_mm, Int.max_value()), (long_mm, short_mm, long_mm)]
-    for (across_mm, along_mm, until_mm) in ways {
+    var until_mm = Int.max_value()
+    for along_mm in [series.sides.long_mm, series.sides.short_mm] {
+      across_mm = series.sides.across_mm(along_mm) else panic("a row as long as a side holds it")
       if across_mm <= width_mm and along_mm < until_mm {
         turns.push(Turn { at, across_mm, along_mm, until_mm, density: prices[at] / F64(across_mm) })
       }
+
+      until_mm = along_mm
     }
   }
 

@@ -2,13 +2,7 @@
 // them apart, so it suits a long list.
 part counted, priced
 
-// A piece's size, whichever way it's turned.
-pub data Sides { short_mm: Int, long_mm: Int }
-
-// The least width that it takes in a row of this length.
-fn Sides.across_mm(self, length_mm: Int) -> Int? {
-  if @long_mm <= length_mm { @short_mm } else if @short_mm <= length_mm { @long_mm } else { none }
-}
+import ./pieces { Sides }
 
 // The pieces of one size.
 data Series { sides: Sides, count: Int }

@@ -163,7 +163,7 @@ fn single_row_lengths(pieces: [Piece], width_mm: Int) -> List<Int> {
   var lengths = List.filled(1 << pieces.size, impossible), widths = List.filled(lengths.size, 0)
   for side in spots_of(pieces) {
     length_mm = side.along_mm()
-    across = pieces.map(piece => piece.narrowest_within(length_mm)?.across_mm() else impossible)
+    across = pieces.map(piece => piece.sides().across_mm(length_mm) else impossible)
     for group in 1..lengths.size {
       widths[group] = widths[group & (group - 1)] + across[group.trailing_zeros()]
       if widths[group] <= width_mm { lengths[group] = min(lengths[group], length_mm) }
@@ -171,13 +171,6 @@ fn single_row_lengths(pieces: [Piece], width_mm: Int) -> List<Int> {
   }
 
   lengths
-}
-
-// The way of turning the piece that takes the least width in a row of this length.
-fn Piece.narrowest_within(self, length_mm: Int) -> Spot? {
-  claim if result is some(spot) { spot.piece == self }
-
-  @both_ways().filter(spot => spot.along_mm() <= length_mm).min_by(spot => spot.across_mm())
 }
 
 fn shelf_of(pieces: [Piece], group: Int, length_mm: Int, roll: Int) -> Shelf {
