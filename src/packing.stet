@@ -1,9 +1,10 @@
 // Arranges rectangles in rows on the rolls of one paper type, in as little length as it can. It
 // only proposes: planning.stet builds the real strips, and nothing is cut unless it fits.
-part by_size, densest, shortest, lemmas/groups
+// packing/choosing.stet says which way of packing is used when.
+part packing/by_row, packing/by_search, packing/by_size, packing/choosing, lemmas/groups
 
+import ./packing/series { Pattern }
 import ./pieces { Piece, Spot, spots_of }
-import ./series { Pattern }
 
 // What's left of a roll. `id` is the caller's.
 pub data Stock { id: Int, width_mm: Int, left_mm: Int }
@@ -115,78 +116,6 @@ fn Packing.add_shelf(edit self, take shelf: Shelf) {
   @rolls[shelf.roll].left_mm -= shelf.length_mm
   @length_mm += shelf.length_mm
   @shelves.push(shelf)
-}
-
-// Returns the shortest packing that it finds for these pieces and one more, or none if it finds no
-// room.
-pub fn Packing.with_piece(self, piece: Piece) -> Packing? {
-  proved require @copies_of(piece) == 0 and every other: Piece { @copies_of(other) <= 1 }
-  claim if result is some(grown) { grown.adds_to(self, piece) }
-
-  addition = @cheapest_addition(piece) else return @repacked_with([piece])
-  if addition.extra_mm > 0
-      and @repacked_with([piece]) is some(repacked)
-      and repacked.length_mm < @length_mm + addition.extra_mm {
-    return repacked
-  }
-
-  var grown = copy self
-  grown.add(addition)
-  grown
-}
-
-// Packs the same pieces again, if that's shorter.
-pub fn Packing.tighten(edit self) {
-  proved require every piece: Piece { @copies_of(piece) <= 1 }
-  claim every piece: Piece { @copies_of(piece) == (old self).copies_of(piece) }
-  claim @length_mm <= old @length_mm
-
-  if @repacked_with([]) is some(repacked) and repacked.length_mm < @length_mm { self = repacked }
-}
-
-// Starts again from empty rolls.
-fn Packing.repacked_with(self, added: [Piece]) -> Packing? {
-  proved require every piece: Piece { @copies_of(piece) + added.count_of(piece) <= 1 }
-  claim if result is some(grown) {
-    every piece: Piece {
-      grown.copies_of(piece) == @copies_of(piece) + added.count_of(piece)
-    }
-  }
-
-  var empty = Packing { rolls: @rolls }, pieces = copy added
-  for done, shelf in @shelves {
-    invariant every piece: Piece {
-      pieces.count_of(piece)
-        == added.count_of(piece) + @shelves[..done].sum(it => it.copies_of(piece))
-    }
-
-    empty.rolls[shelf.roll].left_mm += shelf.length_mm
-    pieces.append(shelf.spots.map(spot => spot.piece))
-  }
-
-  empty.with_all(pieces)
-}
-
-// Returns none if it finds no room. A list that's too long to search is packed in two ways. Going
-// by size is usually the shorter, and going a row at a time is better on nearly finished rolls.
-pub fn Packing.with_all(self, take pieces: List<Piece>) -> Packing? {
-  proved require every piece: Piece { pieces.count_of(piece) <= 1 }
-  claim if result is some(grown) {
-    every piece: Piece {
-      grown.copies_of(piece) == @copies_of(piece) + (old pieces).count_of(piece)
-    }
-  }
-
-  var by_row = copy self, by_size = copy self
-  fits_by_row = by_row.add_all(pieces)
-  if not @can_search(pieces) {
-    by_size.add_by_size(edit pieces)
-    if by_size.add_all(pieces) and (not fits_by_row or by_size.length_mm < by_row.length_mm) {
-      return by_size
-    }
-  }
-
-  if fits_by_row { by_row } else { none }
 }
 
 // Returns the same rows on the same rolls, with just the pieces whose ids are below `end`.

@@ -1,4 +1,4 @@
-// Why the search in shortest.stet places each piece once. It only ever splits a group into a part
+// Why the search in by_search.stet places each piece once. It only ever splits a group into a part
 // and the rest, and it goes on until nothing is left.
 part of packing
 

@@ -4,16 +4,16 @@
 // counts the first size, so taking pieces out of one gives a lower number.
 part of series
 
-const max_search_steps = 40_000  // enough for three sizes of fifteen pieces each
+const max_count_steps = 40_000  // enough for three sizes of fifteen pieces each
 
-fn can_search(all: [Series]) -> Bool {
+fn can_count(all: [Series]) -> Bool {
   // README.md promises the least length for two sizes. An order then has at most 101 x 101 batches.
   if all.size <= 2 { return true }
 
   var steps = all.size * all.size
   for series in all {
     steps *= series.count + 1
-    if steps > max_search_steps { return false }
+    if steps > max_count_steps { return false }
   }
 
   true
@@ -97,7 +97,7 @@ fn full_rows(all: [Series], width_mm: Int) -> List<List<FullRow>> {
 // A batch's least length, and the batch that's left after the first of its rows.
 data Shortest { length_mm: Int, left: Int }
 
-fn shortest_rows(all: [Series], width_mm: Int) -> List<Pattern> {
+fn counted_patterns(all: [Series], width_mm: Int) -> List<Pattern> {
   rows = full_rows(all, width_mm)
   var odometer = Odometer(all), shortest: List<Shortest> = [Shortest { length_mm: 0, left: 0 }]
   for _ in 1..odometer.batch_count {

@@ -15,7 +15,7 @@ fn Packing.add_by_size(edit self, edit pieces: List<Piece>) {
     if @can_search(pieces) { return }
 
     // The widest pieces go first, since they have the fewest rolls to choose from.
-    var patterns = series.plan(pieces.map(piece => piece.sides()), width_mm)
+    var patterns = series.patterns_for(pieces.map(piece => piece.sides()), width_mm)
     patterns.sort_by(pattern => pattern.pieces.map(sides => -sides.short_mm).min() else 0)
     for pattern in patterns {
       roll = @widest_roll(pattern.width_mm(), pattern.length_mm) else continue

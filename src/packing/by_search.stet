@@ -43,7 +43,7 @@ fn Packing.rolls_to_search(self, pieces: [Piece]) -> List<Int> {
 }
 
 // Returns false, and adds nothing, if there's no way to fit all of the pieces.
-fn Packing.add_shortest(edit self, pieces: [Piece]) -> Bool {
+fn Packing.add_by_search(edit self, pieces: [Piece]) -> Bool {
   proved require pieces.size <= max_searched_pieces
   claim if result {
     every piece: Piece {

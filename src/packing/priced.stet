@@ -14,8 +14,8 @@ data Share { at: Int, count: Int }
 // A row, and how many times it's cut.
 data Run { shares: List<Share>, length_mm: Int, times: Int }
 
-// Returns rows that have each piece once.
-fn shortest_runs(all: [Series], width_mm: Int) -> List<Run> {
+// Returns the best of a few rounds, which may not be the shortest. Its rows have each piece once.
+fn priced_runs(all: [Series], width_mm: Int) -> List<Run> {
   // A price is a length of roll. At first it supposes that nothing is wasted.
   var prices = all.map(series => F64(series.sides.short_mm * series.sides.long_mm) / F64(width_mm))
   var rounds = List<List<Run>>()

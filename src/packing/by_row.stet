@@ -2,7 +2,7 @@
 part of packing
 
 // Returns false if it finds no room for some piece. The packing then has only some of them.
-fn Packing.add_all(edit self, take pieces: List<Piece>) -> Bool {
+fn Packing.add_by_row(edit self, take pieces: List<Piece>) -> Bool {
   proved require every piece: Piece { pieces.count_of(piece) <= 1 }
   claim if result {
     every piece: Piece {
@@ -31,7 +31,7 @@ fn Packing.add_all(edit self, take pieces: List<Piece>) -> Bool {
     @add_shelf(shelf)
   }
 
-  @add_shortest(pieces)
+  @add_by_search(pieces)
 }
 
 fn Shelf.has(self, piece: Piece) -> Bool {

@@ -1,8 +1,8 @@
 // Plans rows for an endless roll of one width. It counts the pieces of each size and doesn't tell
-// them apart, so it suits a long list.
+// them apart, so it suits a long list. choosing.stet says when each of its two ways is used.
 part counted, priced
 
-import ./pieces { Sides }
+import /src/pieces { Sides }
 
 // The pieces of one size.
 data Series { sides: Sides, count: Int }
@@ -15,13 +15,13 @@ pub fn Pattern.width_mm(self) -> Int {
 }
 
 // Returns rows that hold all of the pieces, except those that are wider than the roll. They're the
-// shortest there are if the pieces are of two sizes, or are few enough to search.
-pub fn plan(pieces: [Sides], width_mm: Int) -> List<Pattern> {
+// shortest there are if the pieces are of two sizes, or are few enough to count.
+pub fn patterns_for(pieces: [Sides], width_mm: Int) -> List<Pattern> {
   var all = series_of(pieces.filter(sides => sides.short_mm <= width_mm))
-  if can_search(all) { return shortest_rows(all, width_mm) }
+  if can_count(all) { return counted_patterns(all, width_mm) }
 
-  // The rows that are repeated most are kept, and the search does what it can for the rest.
-  var runs = shortest_runs(all, width_mm), patterns = List<Pattern>()
+  // The rows that are repeated most are kept until the rest are few enough to count.
+  var runs = priced_runs(all, width_mm), patterns = List<Pattern>()
   loop {
     edit run = runs.max_by(it => it.times) else panic("each piece is in a run")
     run.times -= 1
@@ -30,7 +30,7 @@ pub fn plan(pieces: [Sides], width_mm: Int) -> List<Pattern> {
     patterns.push(Pattern { pieces: row, length_mm: run.length_mm })
 
     rest = all.filter(series => series.count > 0)
-    if can_search(rest) { return patterns + shortest_rows(rest, width_mm) }
+    if can_count(rest) { return patterns + counted_patterns(rest, width_mm) }
   }
 }
 
