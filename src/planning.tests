@@ -96,6 +96,13 @@ test "twelve prints of one size go in three full rows, if the allowance only cov
   expect layout.accepted().size == 12
 }
 
+// It would cost 5,588 mm without the case for one size in `densest_shelf`.
+test "a series that outlasts the wide roll gets a short mix of upright and turned rows" {
+  rolls = with_ids([roll("matte", 1_524, 1_600), roll("matte", 1_118, 30_000)])
+  layout = plan(on_matte(List.filled(37, (355, 494))), rolls, 30_000)
+  expect layout.left_out.is_empty() and layout.length_mm() == 5_511
+}
+
 // Small numbers, so that ties and exact fits are common.
 type Kind = matte | gloss
 type Small = Int where 1 <= it <= 12

@@ -54,6 +54,8 @@ fn Packing.densest_shelf(self, first: Piece, spots: [Spot]) -> Shelf? {
   shelves = first.both_ways().filter_map(spot => @filled_shelf(spot, spots))
 
   // The densest rows can leave an awkward number over. If all are of one size, that's avoidable.
+  // Going by size doesn't make up for this, since it plans for an endless roll. Where a series has
+  // to go on from a wide roll's end to a narrower roll, these rows can be the shorter.
   if shelves is [upright, turned] and spots.all(spot => spot.piece.sides() == first.sides()) {
     return if upright_rows(spots.size / 2, upright, turned) > 0 { upright } else { turned }
   }
