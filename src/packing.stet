@@ -61,6 +61,11 @@ pub fn Packing.least_mm(self) -> Int {
   @shelves.sum(shelf => shelf.spots.sum(spot => spot.piece.area())) / widest.width_mm
 }
 
+// Each row, with the caller's id for its roll.
+pub inline fn Packing.shelves_with_rolls(self) -> List<(Int, Shelf)> {
+  @shelves.map(shelf => (@rolls[shelf.roll].id, shelf))
+}
+
 // Length costs the same on every roll, so a row starts where it has the most room to fill.
 fn Packing.widest_roll(self, width_mm: Int, length_mm: Int) -> Int? {
   @rolls.find_last_where(roll => roll.holds(width_mm, length_mm))

@@ -70,13 +70,42 @@ pub fn plan_reprint(strip: Strip, rolls: [(Text, Roll)], budget_mm: Int) -> List
   prints = strip.placements.map(placed => placed.print)
   paper = try prints.first()?.paper
   pieces = List.filled_by(prints.size, at => piece_of(at, prints[at]))
-  packing = try Packing(stock_of(paper, rolls)).with_all(pieces)
+  var packing = try Packing(stock_of(paper, rolls)).with_all(pieces)
   if packing.length_mm > budget_mm { return none }
 
-  var draft = Draft { by_paper: Map(), left_mm: budget_mm - packing.length_mm }
-  draft.by_paper[paper] = packing
-  draft.spare_wide_rolls()
-  draft.layout(prints, rolls).rows
+  packing.spare_wide_rolls()
+  shelves = packing.shelves_with_rolls()
+  proof pieces_of_shelves(shelves)
+  proof stand_for_the_list(pieces_on(shelves), prints)
+  rows_of(shelves, prints, rolls)
+}
+
+// Builds the real rows. Each shelf comes with its roll's position in `rolls`.
+fn rows_of(shelves: [(Int, Shelf)], prints: [Print], rolls: [(Text, Roll)]) -> List<PlannedRow> {
+  proved require every (_, shelf) in shelves {
+    every spot in shelf.spots { is_from(prints, spot.piece) }
+  }
+
+  claim every row in result {
+    every placed in row.strip.placements { prints.has(placed.print) }
+  }
+
+  claim result.sum(row => row.strip.length_mm) <= shelves.sum(((_, shelf)) => shelf.length_mm)
+  claim every print: Print {
+    times_placed(print, result) == copies_among(pieces_on(shelves), prints, print)
+  }
+
+  var rows = List<PlannedRow>()
+  for done, (roll, shelf) in shelves {
+    invariant rows.sum(row => row.strip.length_mm) <= shelves[..done].sum(((_, it)) => it.length_mm)
+    invariant every print: Print {
+      times_placed(print, rows) == copies_among(pieces_on(shelves[..done]), prints, print)
+    }
+
+    rows.push(PlannedRow { roll: rolls[roll].0, strip: strip_of(shelf, prints) })
+  }
+
+  rows
 }
 
 fn strip_of(shelf: Shelf, prints: [Print]) -> Strip {

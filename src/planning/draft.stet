@@ -39,7 +39,11 @@ fn Draft.new(prints: [Print], rolls: [(Text, Roll)], budget_mm: Int) -> Draft {
 
 // One more print can make a long list's layout shorter, so a budget may cover a list although it
 // didn't cover the first part. So this goes down the list on credit, just as an ample budget would,
-// and returns the last draft that's within the real one and has everything that could be had.
+// and returns the last draft that isn't on credit.
+//
+// A draft goes on credit when it passes the real budget. It comes off once it's back within that,
+// but only if it has every print that could be had. Otherwise the prints that it bought on credit
+// may have taken the paper that a refused one needed.
 //
 // It looks at every part of the list, and not just the whole, so that a lower print never takes
 // away what the higher ones would have got without it.
@@ -50,13 +54,15 @@ fn covered_start(prints: [Print], rolls: [(Text, Roll)], budget_mm: Int) -> Draf
   credit_mm: Size = rolls.sum(((_, roll)) => roll.left_mm())
   var start = Draft(prints, rolls, budget_mm)
   var ample = Draft { ..start, left_mm: budget_mm + credit_mm }
+  var is_on_credit = false
   while ample.offered < prints.size and ample.least_mm() <= budget_mm {
     invariant ample.is_part_of(prints) and ample.budget_mm() == budget_mm + credit_mm
 
-    // Until it first needs credit, it will do even if the rolls have had no room for some print.
-    is_in_step = ample.offered == start.offered
     ample.advance(prints)
-    if ample.left_mm >= credit_mm and (is_in_step or ample.has_all_it_could()) {
+    if ample.left_mm < credit_mm {
+      is_on_credit = true
+    } else if not is_on_credit or ample.has_all_it_could() {
+      is_on_credit = false
       start = Draft { ..ample, left_mm: ample.left_mm - credit_mm }
     }
   }
@@ -229,20 +235,7 @@ fn Draft.layout(self, prints: [Print], rolls: [(Text, Roll)]) -> Layout {
   spec refused = @refused.map(((piece, _)) => piece)
   proof pieces_of_shelves(shelves)
   proof stand_for_the_list(placed + refused, prints)
-  prove every (_, shelf) in shelves {
-    every spot in shelf.spots { is_from(prints, spot.piece) }
-  }
-
-  var rows = List<PlannedRow>()
-  for done, (roll, shelf) in shelves {
-    invariant rows.sum(row => row.strip.length_mm) <= shelves[..done].sum(((_, it)) => it.length_mm)
-    invariant every print: Print {
-      times_placed(print, rows) == copies_among(pieces_on(shelves[..done]), prints, print)
-    }
-
-    rows.push(PlannedRow { roll: rolls[roll].0, strip: strip_of(shelf, prints) })
-  }
-
+  rows = rows_of(shelves, prints, rolls)
   left_out = @refused.map(((piece, reason)) => {
     print = prints[piece.id]
     LeftOut { print, reason: lasting_reason(print, rolls) else reason }
@@ -268,7 +261,7 @@ fn Draft.shelves(self) -> List<(Int, Shelf)> {
     invariant shelves.sum(((_, shelf)) => shelf.length_mm)
       == packings[..done].sum(it => it.length_mm)
 
-    shelves.append(packing.shelves.map(shelf => (packing.rolls[shelf.roll].id, shelf)))
+    shelves.append(packing.shelves_with_rolls())
   }
 
   shelves
