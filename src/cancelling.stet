@@ -13,7 +13,7 @@ fn cancel_for(caller: SignedIn<Text>, edit state: State, edit tx: Tx, id: Str) -
 
   // These may be others' rows, so they aren't shown.
   _ = reprints.make_waiting(edit state, edit tx)
-  proof kept_accounts_are_exact(old state, state)
+  proof accounts_lemma(old state, state)
   view(state, id)
 }
 

@@ -12,7 +12,7 @@ import ./paging { Page, Wanted }
 import ./paper { PaperName, Side, paper_type }
 import ./planning { Layout, LeftOut }
 import ./reprints
-import ./state { Cancellation, Order, Row, State, database, kept_accounts_are_exact }
+import ./state { Cancellation, Order, Row, State, database, accounts_lemma }
 import ./strips { Border, Print }
 
 const max_orders_each = 1_000

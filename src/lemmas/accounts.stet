@@ -1,18 +1,22 @@
-// Why cancelling keeps the totals in `State.rules`. It has too many loops for the prover to follow
-// by itself, so each of its steps claims `keeps_accounts`, and the lemmas here put that in the
-// rules' words.
+// Why cancelling and reprinting keep the totals in `State.rules`. They have too many loops for the
+// prover to follow by itself, so each of their steps claims `keeps_accounts`, which is made of the
+// spec functions here. Each total, such as an order's charge, has three functions:
+//
+// - `charge_totals_match` is the test that the rule runs.
+// - `charges_follow_rows` says the same in a form that a proof can carry through a loop.
+// - `charge_lemma` proves the first from the second.
 part of state
 
-pub proof fn kept_accounts_are_exact(before: State, after: State) {
+pub proof fn accounts_lemma(before: State, after: State) {
   require after.keeps_accounts(before)
-  claim are_charges_exact(before, after)
-  claim are_queues_exact(before, after)
-  claim is_use_exact(before, after)
+  claim charge_totals_match(before, after)
+  claim queue_totals_match(before, after)
+  claim use_totals_match(before, after)
   claim reprinted_mm(before, after) == before.reserve_mm - after.reserve_mm
 
-  charges_are_exact(before, after)
-  queues_are_exact(before, after)
-  use_is_exact(before, after)
+  charge_lemma(before, after)
+  queue_lemma(before, after)
+  use_lemma(before, after)
 }
 
 spec fn charges_follow_rows(before: State, after: State) -> Bool {
@@ -22,9 +26,9 @@ spec fn charges_follow_rows(before: State, after: State) -> Bool {
   }
 }
 
-proof fn charges_are_exact(before: State, after: State) {
+proof fn charge_lemma(before: State, after: State) {
   require charges_follow_rows(before, after)
-  claim are_charges_exact(before, after)
+  claim charge_totals_match(before, after)
 }
 
 spec fn queues_follow_rows(before: State, after: State) -> Bool {
@@ -34,9 +38,9 @@ spec fn queues_follow_rows(before: State, after: State) -> Bool {
   }
 }
 
-proof fn queues_are_exact(before: State, after: State) {
+proof fn queue_lemma(before: State, after: State) {
   require queues_follow_rows(before, after)
-  claim are_queues_exact(before, after)
+  claim queue_totals_match(before, after)
 }
 
 spec fn use_follows_rows(before: State, after: State) -> Bool {
@@ -46,9 +50,9 @@ spec fn use_follows_rows(before: State, after: State) -> Bool {
   }
 }
 
-proof fn use_is_exact(before: State, after: State) {
+proof fn use_lemma(before: State, after: State) {
   require use_follows_rows(before, after)
-  claim is_use_exact(before, after)
+  claim use_totals_match(before, after)
 }
 
 spec fn reserve_follows_rows(before: State, after: State) -> Bool {

@@ -15,7 +15,7 @@ inline fn account_rules(before: State, after: State, edit tx: Tx) {
   proved require is_kept
 
   is_kept =
-    tx.keeps_rule("an order's charge is the length of its rows", are_charges_exact(before, after))
+    tx.keeps_rule("an order's charge is the length of its rows", charge_totals_match(before, after))
   proved require is_kept
 
   is_kept = tx.keeps_rule("an allowance pays for its orders alone", only_orders_cost(before, after))
@@ -60,7 +60,7 @@ inline fn are_grants_listed(before: State, after: State) -> Bool {
   each_is_paid and each_is_listed
 }
 
-fn are_charges_exact(before: State, after: State) -> Bool {
+fn charge_totals_match(before: State, after: State) -> Bool {
   after.rows.totals_match(
     before.rows,
     key: row => row.order,

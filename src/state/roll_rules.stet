@@ -12,7 +12,7 @@ inline fn roll_rules(before: State, after: State, edit tx: Tx) {
 
   is_kept = tx.keeps_rule(
     "a roll's queue is as long as its unprinted rows",
-    are_queues_exact(before, after),
+    queue_totals_match(before, after),
   )
   proved require is_kept
 
@@ -27,8 +27,10 @@ inline fn roll_rules(before: State, after: State, edit tx: Tx) {
     rows_stay_as_cut(before, after),
   )
 
-  is_kept =
-    tx.keeps_rule("what's used of a roll is the length of its rows", is_use_exact(before, after))
+  is_kept = tx.keeps_rule(
+    "what's used of a roll is the length of its rows",
+    use_totals_match(before, after),
+  )
   proved require is_kept
 
   tx.guard_rule(
@@ -48,7 +50,7 @@ inline fn rolls_stay_wide_enough(before: State, after: State) -> Bool {
   })
 }
 
-fn are_queues_exact(before: State, after: State) -> Bool {
+fn queue_totals_match(before: State, after: State) -> Bool {
   after.rows.totals_match(
     before.rows,
     key: row => row.roll,
@@ -88,7 +90,7 @@ fn Row.is_same_cut(self, other: Row) -> Bool {
     and @strip == other.strip
 }
 
-fn is_use_exact(before: State, after: State) -> Bool {
+fn use_totals_match(before: State, after: State) -> Bool {
   after.rows.totals_match(
     before.rows,
     key: row => row.roll,
