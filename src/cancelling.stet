@@ -82,7 +82,7 @@ fn withdraw_order(edit state: State, id: Str, cancelled: Cancellation) {
     withdraw_from_roll(edit state, roll, id)
   }
 
-  var order = state.orders.get(id) else panic("an order is never removed")
+  var order = state.order(id)
   order.left_out.sort_by(left_out => left_out.print.rank)
   order.cancelled = cancelled
   state.orders.put(id, order)
@@ -163,7 +163,7 @@ fn withdraw_row(edit state: State, id: Str) {
   state.rolls.put(row.roll, roll)
 
   charge(edit state, row.order, -row.strip.length_mm)
-  var order = state.orders.get(row.order) else panic("an order is never removed")
+  var order = state.order(row.order)
   order.left_out += row.strip.placements.map(it => LeftOut { print: it.print, reason: :cancelled })
   state.orders.put(row.order, order)
 }

@@ -1,7 +1,7 @@
 // A cutting layout as clients see it.
 import json { Json }
 import ./planning { LeftOut, PlannedRow, Reason }
-import ./state { Row, Status }
+import ./state { Row, State, Status }
 import ./strips { Placement }
 
 // `across_mm` and `along_mm` are the paper that the print takes, with its border.
@@ -91,6 +91,8 @@ pub fn row_view(id: Str, row: Row) -> RowView {
     reprint_of: row.reprint_of,
   }
 }
+
+pub fn saved_row_view(state: State, id: Str) -> RowView { row_view(id, state.row(id)) }
 
 pub data LeftOutView is Json { rank: Int, title: Text, reason: Reason }
 

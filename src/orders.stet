@@ -236,7 +236,7 @@ fn save(edit state: State, edit tx: Tx, layout: Layout) -> Text {
 
 // A negative length is a refund.
 fn charge(edit state: State, id: Str, length_mm: Int) {
-  var order = state.orders.get(id) else panic("an order is never removed")
+  var order = state.order(id)
   var allowance = state.allowances.get(order.exhibitor) else panic("only an exhibitor can order")
   order.charge_mm += length_mm
   allowance.charged_mm += length_mm

@@ -99,7 +99,7 @@ pub fn make_waiting(edit state: State, edit tx: Tx) -> List<RowView> {
       has_made = true
     }
 
-    if not has_made { return made.map(id => view(state, id)) }
+    if not has_made { return made.map(id => layouts.saved_row_view(state, id)) }
   }
 }
 
@@ -177,11 +177,9 @@ fn reprint(edit state: State, edit tx: Tx, id: Str) -> List<Text>? {
 }
 
 fn outcome(state: State, id: Str, reprints: [Text]) -> Response {
-  views = reprints.map(new_id => view(state, new_id))
-  http.json_of(200, Outcome { row: view(state, id), reprints: views })
+  views = reprints.map(new_id => layouts.saved_row_view(state, new_id))
+  http.json_of(200, Outcome { row: layouts.saved_row_view(state, id), reprints: views })
 }
-
-fn view(state: State, id: Str) -> RowView { layouts.row_view(id, state.row(id)) }
 
 fn list_waiting(_: Printer, request: Request, wanted: Wanted) -> Page<RowView> {
   database.read(request, state => {

@@ -5,9 +5,8 @@ import json { Json }
 import server/http { Created, Reply, Request, Response, SignedIn }
 import server/saved_state { Tx }
 import server/verbs { Verbs }
-import ./access { Curator, Printer }
+import ./access { Curator }
 import ./layouts { RowView }
-import ./paging { Page, Wanted }
 import ./paper { PaperName, Roll, RollLength, Side, paper_type }
 import ./reprints
 import ./state { State, database }
@@ -16,7 +15,6 @@ const max_rolls = 1_000
 
 pub fn add_routes(edit router: http.Router<Text>) {
   router.read("GET /rolls", list)
-  router.read("GET /rolls/:id/rows", list_rows)
   router.with(reprints.bringing_paper, group => {
     group.write("POST /rolls", add)
     group.write("PUT /rolls/:id/length", correct_length)
@@ -82,22 +80,27 @@ fn add(curator: Curator, request: Request, new: NewRoll) -> Response {
 
 data NewLength is Json { length_mm: RollLength }
 
-// For a roll that's damaged, or was entered wrongly. Paper that's gone has to be recorded, or rows
-// would be planned past the roll's real end, so this alone may take the reserve below zero.
 fn correct_length(curator: Curator, request: Request, id: Str, new: NewLength) -> Response {
   database.write(request, curator, (state, tx) => {
-    var roll = error.found(state.rolls.get(id))
-    if new.length_mm < roll.used_mm {
-      fail error.conflict("rows already take {roll.used_mm} mm of it", code: "already_used")
-    }
-
-    added_mm = new.length_mm - roll.length_mm
-    state.reserve_mm += added_mm
-    roll.length_mm = new.length_mm
-    state.rolls.put(id, roll)
-    made = if added_mm > 0 { reprints.make_waiting(edit state, edit tx) } else { List<RowView>() }
+    made = set_length(edit state, edit tx, id, new.length_mm)
     http.json_of(200, stocked(state, id, made))
   })
+}
+
+// For a roll that's damaged, or was entered wrongly. Paper that's gone has to be recorded, or rows
+// would be planned past the roll's real end, so this alone may take the reserve below zero. Returns
+// the reprints that a longer roll sets off.
+fn set_length(edit state: State, edit tx: Tx, id: Str, length_mm: RollLength) -> List<RowView> {
+  var roll = error.found(state.rolls.get(id))
+  if length_mm < roll.used_mm {
+    fail error.conflict("rows already take {roll.used_mm} mm of it", code: "already_used")
+  }
+
+  added_mm = length_mm - roll.length_mm
+  state.reserve_mm += added_mm
+  roll.length_mm = length_mm
+  state.rolls.put(id, roll)
+  if added_mm > 0 { reprints.make_waiting(edit state, edit tx) } else { [] }
 }
 
 data NewWidth is Json { width_mm: Side }
@@ -142,13 +145,4 @@ spec fn only_changes_width(before: State, after: State, roll_id: Text) -> Bool {
       and now?.length_mm == was?.length_mm
       and (id == roll_id or now?.width_mm == was?.width_mm)
   }
-}
-
-// The printer's cutting list, from the start of the roll, since later rows have later ids.
-fn list_rows(_: Printer, request: Request, id: Str, wanted: Wanted) -> Page<RowView> {
-  database.read(request, state => {
-    if not state.rolls.has(id) { fail error.not_found() }
-    rows = state.rows.all_with_key(it => it.roll, id)
-    paging.reply(rows.page(wanted.from, wanted.limit, layouts.row_view))
-  })
 }

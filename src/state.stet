@@ -106,9 +106,13 @@ pub State is store.Tables
 
 pub const database = saved_state.Database<State>.new()
 
-// These two are for an id that the change has already come across.
+// These three are for an id that the change has already come across.
 pub fn State.roll(self, id: Str) -> Roll { @rolls.get(id) else panic("a roll is never removed") }
 pub fn State.row(self, id: Str) -> Row { @rows.get(id) else panic("the row hasn't been withdrawn") }
+
+pub fn State.order(self, id: Str) -> Order {
+  @orders.get(id) else panic("an order is never removed")
+}
 
 // It's 0 for a roll that has no unprinted rows.
 pub fn State.widest_queued_mm(self, roll: Str) -> Int {
