@@ -8,6 +8,7 @@ import server/saved_state { Tx }
 import server/verbs { Verbs }
 import ./access
 import ./layouts { LeftOutView, PlannedRowView, RowView }
+import ./lemmas/ranks
 import ./paging { Page, Wanted }
 import ./paper { PaperName, Side, paper_type }
 import ./planning { Layout, LeftOut }

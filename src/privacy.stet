@@ -33,7 +33,7 @@ pub fn others_orders_are_hidden(
     :orders_of(id, _) => some(id)
   }
 
-  if owner == caller.id or caller.role != 0 { return proof_only(true) }
+  if owner == caller.id or caller.role != ranks.photographer { return proof_only(true) }
   outcome = outcome_of(caller, copy state, copy tx, asked)
   with_no_data = outcome_of(caller, State {}, copy tx, asked)
   proof_only(outcome is :refused(_) and identical(outcome, with_no_data))
