@@ -1,18 +1,8 @@
 import random
 import ./paper { Side }
-
-fn roll(paper: Str, width_mm: Side, length_mm: Side) -> Roll { Roll { paper, width_mm, length_mm } }
-
-fn with_ids(rolls: [Roll]) -> List<(Text, Roll)> {
-  List.filled_by(rolls.size, at => ("roll {at}", rolls[at]))
-}
-
-// Each is a paper, a width and a height, with no border.
-fn ranked(sizes: [(Str, Side, Side)]) -> List<Print> {
-  List.filled_by(sizes.size, at => {
-    (paper, width_mm, height_mm) = sizes[at]
-    Print { rank: at + 1, title: "", paper, width_mm, height_mm, border_mm: 0 }
-  })
+import ./planning/jobs {
+  AnyPrint, Job, Short, Sides, Small, few_sizes, long_job, long_mixed_job, on_matte, ordinary_rolls,
+  ordinary_width, random_prints, ranked, roll, with_ids,
 }
 
 fn Layout.accepted(self) -> List<Int> {
@@ -66,10 +56,6 @@ test "a small print gives up the end of the wide roll to one that needs it" {
   expect layout.accepted() == [1, 2] and layout.length_mm() == 1_300
 }
 
-fn on_matte(sizes: [(Side, Side)]) -> List<Print> {
-  ranked(sizes.map(((width_mm, height_mm)) => ("matte", width_mm, height_mm)))
-}
-
 test "a small print isn't left out for a larger one that ranks below it" {
   prints = on_matte([
     (300, 450),
@@ -101,37 +87,6 @@ test "a series that outlasts the wide roll gets a short mix of upright and turne
   rolls = with_ids([roll("matte", 1_524, 1_600), roll("matte", 1_118, 30_000)])
   layout = plan(on_matte(List.filled(37, (355, 494))), rolls, 30_000)
   expect layout.left_out.is_empty() and layout.length_mm() == 5_511
-}
-
-// Small numbers, so that ties and exact fits are common.
-type Kind = matte | gloss
-type Small = Int where 1 <= it <= 12
-type Thin = Int where 0 <= it <= 1
-type Short = Int where 1 <= it <= 60
-data AnyPrint { kind: Kind, width: Small, height: Small, border: Thin }
-data AnyRoll { kind: Kind, width: Small, length: Short }
-
-data Job { wanted: List<AnyPrint>, stock: List<AnyRoll>, budget: Short }
-  where wanted.size <= 30 and stock.size <= 6
-
-fn Job.prints(self) -> List<Print> {
-  List.filled_by(@wanted.size, at => {
-    AnyPrint { kind, width, height, border } = @wanted[at]
-    Print {
-      rank: at + 1,
-      title: "",
-      paper: kind.name,
-      width_mm: width,
-      height_mm: height,
-      border_mm: border,
-    }
-  })
-}
-
-fn Job.rolls(self) -> List<(Text, Roll)> {
-  with_ids(
-    @stock.map(each_roll => roll(each_roll.kind.name, each_roll.width + 4, each_roll.length))
-  )
 }
 
 fn expect_sound(job: Job) {
@@ -220,31 +175,6 @@ fn expect_wide_rolls_spared(job: Job) {
         <= (other.width_mm, other.left_mm())
     }
   }
-}
-
-// Generated lists are mostly short enough to search, so this makes one that isn't.
-fn long_job(seed: Int) -> Job {
-  var rng = random.new(seed)
-  wanted = List.filled_by(30, _ => {
-    AnyPrint { kind: :matte, width: 1 + rng.below(8), height: 1 + rng.below(12), border: 0 }
-  })
-
-  stock = List.filled_by(3, _ => AnyRoll {
-    kind: :matte,
-    width: 4 + rng.below(9),
-    length: 1 + rng.below(60),
-  })
-
-  Job { wanted, stock, budget: 31 + rng.below(30) }
-}
-
-// The same, but some of the prints and one more roll are of a second paper.
-fn long_mixed_job(seed: Int) -> Job {
-  var rng = random.new(seed)
-  job = long_job(seed)
-  wanted =
-    job.wanted.map(it => AnyPrint { ..it, kind: if rng.below(4) == 0 { :gloss } else { :matte } })
-  Job { ..job, wanted, stock: job.stock + [AnyRoll { kind: :gloss, width: 8, length: 20 }] }
 }
 
 test "a layout fits its rolls and its allowance, and accounts for each print once" (job: Job) {
@@ -431,17 +361,6 @@ fn expect_least_charge(prints: [Print], rolls: [Roll], budget_mm: Int) {
   expect layout.length_mm() == lengths.values().sum()
 }
 
-fn random_prints(edit rng: random.Rng, count: Int, papers: [Text]) -> List<Print> {
-  List.filled_by(count, at => Print {
-    rank: at + 1,
-    title: "",
-    paper: papers[at % papers.size],
-    width_mm: 10 + rng.below(30),
-    height_mm: 10 + rng.below(50),
-    border_mm: rng.below(3),
-  })
-}
-
 // These are wider than a long roll, so each may shorten the layout.
 fn roll_ends(edit rng: random.Rng, count: Int) -> List<Roll> {
   List.filled_by(count, _ => {
@@ -545,7 +464,6 @@ test "the two models agree" (job: Job) {
 
 // A third model, for many prints of a few sizes on an endless roll. It tries every last row, with
 // any mix of turned and upright prints.
-type Sides = (Side, Side)
 data CountedRow { counts: List<Int>, width: Int, length: Int }
 
 fn every_row(sizes: [Sides], most: [Int], width_mm: Int) -> List<CountedRow> {
@@ -603,55 +521,6 @@ fn LeastLengths.new(prints: [Print], width_mm: Int) -> LeastLengths {
 
 fn LeastLengths.of(self, prints: [Print]) -> Int {
   @lengths[prints.sum(print => @strides[@sizes.find(sides_of(print)) else panic("it's listed")])]
-}
-
-const ordinary_sizes: List<Sides> = [
-  (130, 180),
-  (200, 300),
-  (210, 297),
-  (297, 420),
-  (300, 300),
-  (300, 400),
-  (400, 400),
-  (400, 500),
-  (400, 600),
-  (406, 508),
-  (420, 594),
-  (500, 500),
-  (500, 700),
-  (600, 600),
-  (600, 900),
-]
-
-fn ordinary_width(edit rng: random.Rng) -> Side { [610, 914, 1_118, 1_524][rng.below(4)] }
-
-// Up to `most` prints of each size, which is ordinary or odd. They're in series or shuffled, and
-// are sent either way round.
-fn few_sizes(edit rng: random.Rng, size_count: Int, most: Int) -> List<Sides> {
-  var sizes = List<Sides>()
-  for _ in 0..size_count {
-    (a, b): Sides = if rng.below(3) == 0 {
-      (100 + rng.below(500), 100 + rng.below(800))
-    } else {
-      ordinary_sizes[rng.below(ordinary_sizes.size)]
-    }
-
-    for _ in 0..=rng.below(most) {
-      sizes.push(if rng.below(4) == 0 { (b, a) } else { (a, b) })
-    }
-  }
-
-  if rng.below(2) == 0 { rng.shuffle(edit sizes) }
-  sizes
-}
-
-// A long roll of this width, and up to two narrower ones.
-fn ordinary_rolls(edit rng: random.Rng, width_mm: Side) -> List<(Text, Roll)> {
-  narrower = List.filled_by(rng.below(3), _ => {
-    roll("matte", 300 + rng.below(width_mm - 300), 1 + rng.below(30_000))
-  })
-
-  with_ids(narrower + [Roll { paper: "matte", width_mm, length_mm: 200_000 }])
 }
 
 test "the third model agrees with the second" {
