@@ -1,6 +1,7 @@
 // Lists of prints and stocks of rolls, for the planner's tests.
 import random
 import /src/paper { Roll, Side }
+import /src/planning { Layout }
 import /src/strips { Print }
 
 pub fn roll(paper: Str, width_mm: Side, length_mm: Side) -> Roll {
@@ -21,6 +22,11 @@ pub fn ranked(sizes: [(Str, Side, Side)]) -> List<Print> {
 
 pub fn on_matte(sizes: [(Side, Side)]) -> List<Print> {
   ranked(sizes.map(((width_mm, height_mm)) => ("matte", width_mm, height_mm)))
+}
+
+// The ranks of the prints that were accepted, from the highest.
+pub fn ranks_in(layout: Layout) -> List<Int> {
+  layout.rows.flat_map(row => row.strip.placements.map(placed => placed.print.rank)).sorted()
 }
 
 // Small numbers, so that ties and exact fits are common.
