@@ -1,4 +1,4 @@
-// What long lists of ordinary sizes cost. planning.tests compares many more with a model.
+// What long lists of ordinary sizes cost. The tests in planning/ compare many more with models.
 import json { Json }
 import random
 import server/scenarios { Reply }
@@ -27,7 +27,7 @@ test "twenty prints each of two sizes share twenty rows" {
   with_server(() => expect_whole(open_shop([1_118], share_mm).order(forty(), "rag"), 14_000))
 }
 
-test "with a millimeter less, only the last of them is left out" {
+test "a millimeter under the price of forty prints leaves out only the last" {
   with_server(() => {
     order = open_shop([1_118], 13_999).order(forty(), "rag")
     expect order.int_at("charge_mm") == 13_800 and column(order, "left_out", "rank") == ["40"]
@@ -71,7 +71,7 @@ test "a series fills the end of a wide roll, and goes on along a narrow one" {
   })
 }
 
-test "a third size doesn't bring the waste back" {
+test "a few prints of a third size still let two large sizes share their rows" {
   (sizes, least_mm) = each(
     (series(1, 100, 150) + forty(), 14_100),
     (forty() + series(1, 100, 150), 14_100),
@@ -81,7 +81,7 @@ test "a third size doesn't bring the waste back" {
   with_server(() => expect_whole(open_shop([1_118], 28_000).order(sizes, "rag"), least_mm))
 }
 
-test "nor do many prints of a third size, or many small sizes" {
+test "twelve small prints, alike or not, still let two large sizes share their rows" {
   var odd = series(12, 200, 300)
   if each(false, true) { odd = List.filled_by(12, at => (200 - at, 300 - at)) }
   sizes = series(27, 500, 700) + odd + series(24, 600, 600)
@@ -118,7 +118,7 @@ test "a print that's left out doesn't make two sizes cost more" {
   })
 }
 
-test "nor does it change what five sizes cost" {
+test "a print that's left out doesn't change what five sizes cost" {
   (misfit, reason) = each_misfit()
   sizes = series(10, 500, 700)
     + series(3, 500, 500)

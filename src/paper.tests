@@ -34,7 +34,7 @@ test "a name of up to 80 bytes is accepted, and so is any name as it's listed" (
   expect_listed_name_works(typed)
 }
 
-test "that holds of the longest names of each changeable character, and of mixes of them" {
+test "the longest names of each changeable character, and mixes of them, work as they're listed" {
   set_time_limit(120s)
   chars = changeable_chars()
   for char in chars { expect_repeats_work("{char}") }

@@ -1,9 +1,11 @@
-import random
+// Worked examples. The planner's other tests are in planning/:
+//
+// - layout_rules.tests has the rules that every layout keeps, and prices.tests those on its price.
+// - Four slow models say what the least charge is: every_layout_model.tests for up to five prints,
+//   ten_prints_model.tests, and for long lists one_size_model.tests and few_sizes_model.tests.
+// - jobs.tests makes the lists and the rolls for all of them.
 import ./paper { Side }
-import ./planning/every_layout_model { ModelRow, shortest_of_every_layout }
-import ./planning/jobs {
-  Job, long_job, long_mixed_job, on_matte, random_prints, ranked, ranks_in, roll, with_ids,
-}
+import ./planning/jobs { on_matte, ranked, ranks_in, roll, with_ids }
 
 fn Layout.reasons(self) -> List<Reason> { @left_out.map(left_out => left_out.reason) }
 
@@ -85,225 +87,9 @@ test "a series that outlasts the wide roll gets a short mix of upright and turne
   expect layout.left_out.is_empty() and layout.length_mm() == 5_511
 }
 
-fn expect_sound(job: Job) {
-  layout = plan(job.prints(), job.rolls(), job.budget)
-  expect layout.length_mm() <= job.budget
-
-  for (id, stocked) in job.rolls() {
-    strips = layout.rows.filter(row => row.roll == id).map(row => row.strip)
-    expect strips.sum(strip => strip.length_mm) <= stocked.length_mm
-    for strip in strips {
-      expect 0 < strip.width_mm <= stocked.width_mm
-      expect strip.placements.all(placed => placed.print.paper == stocked.paper)
-    }
-  }
-
-  ranks = ranks_in(layout) + layout.left_out.map(left_out => left_out.print.rank)
-  expect ranks.sorted() == job.prints().map(print => print.rank)
-}
-
-// A print that a shorter list gets is only lost from a longer one if a higher print is gained.
-fn expect_ranks_kept(job: Job) {
-  var before = List<Int>()
-  for count in 0..=job.wanted.size {
-    accepted = ranks_in(plan(job.prints()[..count], job.rolls(), job.budget))
-    gained = accepted.filter(rank => not before.has(rank))
-    expect before.all(rank => accepted.has(rank) or gained.any(higher => higher < rank))
-    before = accepted
-  }
-}
-
-// No print that's left out would fit beside a row for nothing, or could have had a row of its own
-// on what's left of the rolls and the allowance.
-fn expect_allowance_used(job: Job) {
-  (layout, rolls) = (plan(job.prints(), job.rolls(), job.budget), Map.of_pairs(job.rolls()))
-  for LeftOut { print, .. } in layout.left_out {
-    (a, b) = (print.width_mm + 2 * print.border_mm, print.height_mm + 2 * print.border_mm)
-    for id, stocked in rolls {
-      if stocked.paper != print.paper { continue }
-      used = layout.rows.sum(row => if row.roll == id { row.strip.length_mm } else { 0 })
-      length = min(stocked.length_mm - used, job.budget - layout.length_mm())
-      expect (a > stocked.width_mm or b > length) and (b > stocked.width_mm or a > length)
-    }
-
-    for row in layout.rows {
-      stocked = rolls.get(row.roll) else panic("the roll is one of the job's")
-      if stocked.paper != print.paper { continue }
-      (gap, length) = (stocked.width_mm - row.strip.width_mm, row.strip.length_mm)
-      expect (a > gap or b > length) and (b > gap or a > length)
-    }
-  }
-}
-
-// No print that's left out could join a row, or start one, if the prints that rank below it were
-// taken out of the layout.
-fn expect_no_place_taken(job: Job) {
-  (layout, rolls) = (plan(job.prints(), job.rolls(), job.budget), job.rolls())
-  for LeftOut { print, .. } in layout.left_out {
-    rows = layout.rows.map(row => {
-      higher = row.strip.placements.filter(placed => placed.print.rank < print.rank)
-      ModelRow {
-        roll: rolls.find_where(((id, _)) => id == row.roll) else panic("it's one of the job's"),
-        width: higher.sum(placed => placed.across_mm()),
-        length: higher.map(placed => placed.along_mm()).max() else 0,
-      }
-    })
-
-    if shortest_of_every_layout([print], rolls, rows) is some(length) { expect length > job.budget }
-  }
-}
-
-// No row would fit on what's left of a narrower roll, or of one as wide that's nearer its end.
-fn expect_wide_rolls_spared(job: Job) {
-  layout = plan(job.prints(), job.rolls(), job.budget)
-  rolls = job.rolls().map(((id, stocked)) => {
-    used_mm = layout.rows.sum(row => if row.roll == id { row.strip.length_mm } else { 0 })
-    (id, Roll { ..stocked, used_mm })
-  })
-
-  for row in layout.rows {
-    (_, own) =
-      rolls.first_where(((id, _)) => id == row.roll) else panic("the roll is one of the job's")
-    for (id, other) in rolls {
-      if id == row.roll or other.paper != own.paper { continue }
-      if row.strip.width_mm > other.width_mm or row.strip.length_mm > other.left_mm() { continue }
-      expect (own.width_mm, own.left_mm() + row.strip.length_mm)
-        <= (other.width_mm, other.left_mm())
-    }
-  }
-}
-
-test "a layout fits its rolls and its allowance, and accounts for each print once" (job: Job) {
-  expect_sound(job)
-}
-
-test "a lower print never pushes out a higher one" (job: Job) { expect_ranks_kept(job) }
-
-test "a print is never left out while there is plainly room for it" (job: Job) {
-  expect_allowance_used(job)
-}
-
-test "a row is on the narrowest roll that holds it, and of those the nearest its end" (job: Job) {
-  expect_wide_rolls_spared(job)
-}
-
-test "the same four rules hold for long lists" {
-  set_time_limit(120s)
-  for seed in 0..300 {
-    job = long_job(seed)
-    expect_sound(job)
-    expect_allowance_used(job)
-    expect_wide_rolls_spared(job)
-    if seed < 20 { expect_ranks_kept(job) }
-  }
-}
-
-test "a lower print never has the room that a higher one needs" (job: Job) {
-  expect_no_place_taken(job)
-}
-
-test "nor does it in a long list, on one paper or two" {
-  set_time_limit(120s)
-  for seed in 0..600 {
-    for job in [long_job(seed), long_mixed_job(seed)] {
-      expect_sound(job)
-      expect_no_place_taken(job)
-    }
-  }
-}
-
-test "an accepted print gives way once the planner finds that a higher one would have fitted" {
-  job = long_job(3_568)
-  expect ranks_in(plan(job.prints()[..19], job.rolls(), job.budget)).last_items(2) == [16, 18]
-  expect ranks_in(plan(job.prints()[..20], job.rolls(), job.budget)).last_items(2) == [16, 17]
-  expect_ranks_kept(job)
-}
-
-// These two are rare. A search of many jobs found them.
-test "a refused print gets a gap that a later repacking opens" {
-  expect_allowance_used(long_job(each(1_035, 1_290)))
-}
-
-test "a refused print gets the paper that's freed by moving rows to a narrower roll" {
-  expect_allowance_used(long_job(651))
-}
-
 test "a long list of prints that tile the roll wastes nothing" {
   sizes: [(Str, Side, Side)] = [("matte", 200, 300), ("matte", 400, 600), ("matte", 150, 100)]
   prints = ranked(List.filled_by(180, at => sizes[at % 3]))
   layout = plan(prints, with_ids([roll("matte", 600, 50_000)]), 50_000)
   expect layout.left_out.is_empty() and layout.length_mm() == 60 * (100 + 400 + 25)
-}
-
-// Each is too wide, on an unknown paper, or longer than the whole allowance.
-fn hopeless_print(edit rng: random.Rng, job: Job) -> Print {
-  choices: [(Str, Side, Side)] = [
-    ("matte", 17, 17),
-    ("silk", 3, 3),
-    ("gloss", 40, 50),
-    ("matte", 4, max(job.budget, 16) + 1),
-  ]
-  (paper, width_mm, height_mm) = choices[rng.below(choices.size)]
-  Print { rank: 0, title: "", paper, width_mm, height_mm, border_mm: 0 }
-}
-
-fn expect_hopeless_prints_ignored(job: Job, seed: Int) {
-  var rng = random.new(seed), prints = job.prints()
-  alone = plan(prints, job.rolls(), job.budget)
-  for _ in 0..=rng.below(3) {
-    prints.insert(rng.below(prints.size + 1), hopeless_print(edit rng, job))
-  }
-
-  layout = plan(prints, job.rolls(), job.budget)
-  expect ranks_in(layout) == ranks_in(alone) and layout.length_mm() == alone.length_mm()
-}
-
-test "a print that can't be had changes neither the charge nor which are accepted" (
-  job: Job,
-  seed: Int,
-) {
-  expect_hopeless_prints_ignored(job, seed)
-}
-
-test "nor does it change a long list, on one paper or two" {
-  set_time_limit(120s)
-  for seed in 0..150 {
-    for job in [long_job(seed), long_mixed_job(seed)] { expect_hopeless_prints_ignored(job, seed) }
-  }
-}
-
-// Too many sizes to search, on one paper or two. The rolls may be too short for them.
-fn varied_order(edit rng: random.Rng) -> (List<Print>, List<(Text, Roll)>) {
-  papers: List<Text> = if rng.below(4) == 0 { ["matte", "matte", "gloss"] } else { ["matte"] }
-  rolls = List.filled_by(rng.below(3), _ => roll("matte", 70 + rng.below(150), 50 + rng.below(150)))
-  others = [roll("matte", 100 + rng.below(100), 50 + rng.below(400)), roll("gloss", 100, 500)]
-  (random_prints(edit rng, 15 + rng.below(20), papers), with_ids(rolls + others))
-}
-
-test "a list that an ample allowance buys whole gets that layout for any allowance that covers it" {
-  set_time_limit(120s)
-  for seed in 0..200 {
-    var rng = random.new(seed)
-    (prints, rolls) = varied_order(edit rng)
-    ample = plan(prints, rolls, 10_000)
-    if not ample.left_out.is_empty() { continue }
-    for spare_mm in [0, 1 + rng.below(5)] {
-      expect plan(prints, rolls, ample.length_mm() + spare_mm) == ample
-    }
-  }
-}
-
-test "no print that ranks below such a list, or that can't be had, pushes any of it out" {
-  set_time_limit(120s)
-  for seed in 0..200 {
-    var rng = random.new(seed)
-    (prints, rolls) = varied_order(edit rng)
-    higher = prints[..prints.size - 1 - rng.below(3)]
-    ample = plan(higher, rolls, 10_000)
-    if not ample.left_out.is_empty() { continue }
-    var longer = copy prints
-    misfit = on_matte([(300, 300), (5, ample.length_mm() + 300)])[rng.below(2)]
-    longer.insert(rng.below(prints.size), Print { ..misfit, rank: 0 })
-    expect ranks_in(plan(longer, rolls, ample.length_mm())).starts_with(ranks_in(ample))
-  }
 }
