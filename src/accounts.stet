@@ -6,7 +6,7 @@ import server/http { Anyone, NoLimit, Request, Response, SignedIn }
 import server/members
 import server/verbs { Verbs }
 import ./access { Curator, Role }
-import ./paging { Page, Wanted }
+import ./paging { Page, PageQuery }
 import ./state { database }
 
 pub fn add_routes(edit router: http.Router<Text>) {
@@ -40,7 +40,7 @@ fn view(member: members.Member) -> MemberView {
   MemberView { id: member.id, name: member.name, role: access.role_of_rank(member.role) }
 }
 
-fn list(_: Curator, wanted: Wanted) -> Page<MemberView> {
+fn list(_: Curator, wanted: PageQuery) -> Page<MemberView> {
   page = database.members().list(wanted.from, wanted.limit)
   Page { items: page.items.map(view), next: page.next }
 }

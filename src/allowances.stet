@@ -6,7 +6,7 @@ import server/http { Created, Reply, Request, Response, SignedIn }
 import server/verbs { Verbs }
 import ./access { Curator, Printer }
 import ./layouts { RowView }
-import ./paging { Page, Wanted }
+import ./paging { Page, PageQuery }
 import ./reprints
 import ./state { Allowance, Grant, Note, State, database }
 
@@ -38,7 +38,7 @@ fn view_with_name(id: Str, allowance: Allowance) -> AllowanceView {
   view(id, member.name, allowance)
 }
 
-fn list(_: Printer, wanted: Wanted) -> Page<AllowanceView> {
+fn list(_: Printer, wanted: PageQuery) -> Page<AllowanceView> {
   paging.reply(database.state().allowances.all().page(wanted.from, wanted.limit, view_with_name))
 }
 
@@ -53,7 +53,7 @@ fn list_grants(
   caller: SignedIn<Text>,
   request: Request,
   id: Str,
-  wanted: Wanted,
+  wanted: PageQuery,
 ) -> Page<GrantView> {
   access.check_may_see(caller, id)
   database.read(request, state => {

@@ -165,7 +165,7 @@ test "cancelling covers every roll, and keeps what was left out, in rank order" 
 test "a refund is made even if the reserve is below zero, and leaves the reserve alone" {
   with_server(() => {
     shop = open_queue()
-    _ = shop.director.correct_roll(shop.rag, 1_450)
+    _ = shop.director.correct_length(shop.rag, 1_450)
     expect shop.awa.cancel(shop.awas).status() == 200
     expect shop.awa.left_mm() == 1_500 and shop.printer.reserve_mm() == -1_050
 
@@ -188,7 +188,7 @@ test "the queue's next page misses nothing if rows close up meanwhile" {
 fn open_queue_with_a_waiting() -> Queued {
   shop = open_queue()
   _ = shop.director.add_roll("matte", 610, 1_550)
-  _ = shop.director.correct_roll(shop.rag, 1_450)
+  _ = shop.director.correct_length(shop.rag, 1_450)
   expect shop.printer.spoil(shop.a, "shop").text_at("row.status") == "awaiting_reprint"
   shop
 }
@@ -216,7 +216,7 @@ test "a row that waits is still owed its reprint once its order is cancelled" {
     expect shop.awa.cancel(shop.awas).text_at("rows.0.status") == "awaiting_reprint"
     expect shop.printer.waiting() == [shop.a]
 
-    reprint = shop.director.correct_roll(shop.rag, 1_550).text_at("reprints.0.id")
+    reprint = shop.director.correct_length(shop.rag, 1_550).text_at("reprints.0.id")
     expect column(shop.awa.client.get("/orders/{shop.awas}"), "reprints", "id") == [reprint]
     expect shop.awa.left_mm() == 1_000 and shop.printer.reserve_mm() == 100
   })
@@ -225,7 +225,7 @@ test "a row that waits is still owed its reprint once its order is cancelled" {
 test "my own reprint is made behind the rows that close up, and is in my reply" {
   with_server(() => {
     shop = open_queue_with_a_waiting()
-    _ = shop.director.correct_roll(shop.rag, 1_550)
+    _ = shop.director.correct_length(shop.rag, 1_550)
     cancelled = shop.awa.cancel(shop.awas)
     queue = [(shop.c, 500), (cancelled.text_at("reprints.0.id"), 1_050)]
     shop.expect_queue(queue, printed_mm: 500, used_mm: 1_550)
@@ -285,7 +285,7 @@ test "cancels at the same time refund each order once, and no order comes before
 test "whatever fails, a refund and its reprints are saved together, and a retry makes them once" {
   with_server(() => {
     shop = open_queue_with_a_waiting()
-    _ = shop.director.correct_roll(shop.rag, 1_550)
+    _ = shop.director.correct_length(shop.rag, 1_550)
     awa = shop.awa.with_key("a typo")
     first = simulate(() => awa.cancel(shop.awas))
     power_loss()

@@ -7,7 +7,7 @@ with scenarios
 
 // The shop has spoiled two of Awa's rows, `a` of 500 mm and `b` of 400. There's no rag left for
 // them, and the reserve is 0. Modibo hasn't spent any of his 1,000 mm.
-data Shop {
+data TwoWaiting {
   director: Person,
   awa: Person,
   modibo: Person,
@@ -17,7 +17,7 @@ data Shop {
   b: Text,
 }
 
-fn open_shop() -> Shop {
+fn open_with_two_waiting() -> TwoWaiting {
   director = signed_in("director")
   rag = director.add_roll("rag", 610, 900).text_at("id")
   matte = director.add_roll("matte", 610, 1_000).text_at("id")
@@ -25,11 +25,11 @@ fn open_shop() -> Shop {
   a = awa.order([(600, 500)], "rag").text_at("rows.0.id")
   b = awa.order([(600, 400)], "rag").text_at("rows.0.id")
   for row in [b, a] { _ = director.spoil(row, "shop") }
-  Shop { director, awa, modibo, rag, matte, a, b }
+  TwoWaiting { director, awa, modibo, rag, matte, a, b }
 }
 
 // Whatever has been reprinted, it has cost Awa nothing.
-fn Shop.expect_left(self, waiting: [Text], reserve_mm: Int) {
+fn TwoWaiting.expect_left(self, waiting: [Text], reserve_mm: Int) {
   expect @director.waiting() == waiting and @director.reserve_mm() == reserve_mm
   allowance = @awa.client.get("/exhibitors/{@awa.id}")
   expect allowance.int_at("granted_mm") == 900 and allowance.int_at("charged_mm") == 900
@@ -38,7 +38,7 @@ fn Shop.expect_left(self, waiting: [Text], reserve_mm: Int) {
 test "a new roll goes to the waiting reprints before an order can take it" {
   restarts = each(false, true)
   with_server(() => {
-    shop = open_shop()
+    shop = open_with_two_waiting()
     added = shop.director.add_roll("rag", 610, 1_000)
     if restarts {
       kill()
@@ -65,7 +65,7 @@ test "a new roll goes to the waiting reprints before an order can take it" {
 
 test "a new roll reprints the rows that it can, and one that it can't holds up no other" {
   with_server(() => {
-    shop = open_shop()
+    shop = open_with_two_waiting()
     (length_mm, made, waiting, reserve_mm) =
       each((600, shop.a, shop.b, 100), (450, shop.b, shop.a, 50))
     added = shop.director.add_roll("rag", 610, length_mm)
@@ -77,7 +77,7 @@ test "a new roll reprints the rows that it can, and one that it can't holds up n
 
 test "nothing is set aside for a row that still can't be made" {
   with_server(() => {
-    shop = open_shop()
+    shop = open_with_two_waiting()
     expect shop.director.add_roll("rag", 610, 399).json_at("reprints") == "[]"
     shop.expect_left([shop.a, shop.b], reserve_mm: 399)
 
@@ -89,8 +89,8 @@ test "nothing is set aside for a row that still can't be made" {
 
 test "a roll that's corrected to a greater length goes to the waiting reprints" {
   with_server(() => {
-    shop = open_shop()
-    corrected = shop.director.correct_roll(shop.rag, 1_400)
+    shop = open_with_two_waiting()
+    corrected = shop.director.correct_length(shop.rag, 1_400)
     expect corrected.status() == 200 and corrected.int_at("left_mm") == 0
     expect column(corrected, "reprints", "reprint_of") == [shop.a]
     expect corrected.int_at("reprints.0.start_mm") == 900
@@ -99,7 +99,7 @@ test "a roll that's corrected to a greater length goes to the waiting reprints" 
 }
 
 // Awa's rows are 600 across, so a roll of 300 holds neither until it's widened.
-fn Shop.add_narrow_roll(self) -> Text {
+fn TwoWaiting.add_narrow_roll(self) -> Text {
   narrow = @director.add_roll("rag", 300, 1_000).text_at("id")
   @expect_left([@a, @b], reserve_mm: 1_000)
   narrow
@@ -107,7 +107,7 @@ fn Shop.add_narrow_roll(self) -> Text {
 
 test "a roll that's corrected to a greater width goes to the waiting reprints" {
   with_server(() => {
-    shop = open_shop()
+    shop = open_with_two_waiting()
     corrected = shop.director.correct_width(shop.add_narrow_roll(), 610)
     expect shop.modibo.order([(600, 700)], "rag").text_at("left_out.0.reason") == "out_of_paper"
 
@@ -120,7 +120,7 @@ test "a roll that's corrected to a greater width goes to the waiting reprints" {
 
 test "a reprint is laid out again for a roll's corrected width" {
   with_server(() => {
-    shop = open_shop()
+    shop = open_with_two_waiting()
     narrow = shop.add_narrow_roll()
     expect shop.director.correct_width(narrow, 399).json_at("reprints") == "[]"
 
@@ -133,8 +133,8 @@ test "a reprint is laid out again for a roll's corrected width" {
 
 test "a negative grant goes to the waiting reprints, once however often it's sent" {
   with_server(() => {
-    shop = open_shop()
-    expect shop.director.correct_roll(shop.matte, 0).json_at("reprints") == "[]"
+    shop = open_with_two_waiting()
+    expect shop.director.correct_length(shop.matte, 0).json_at("reprints") == "[]"
     shop.expect_left([shop.a, shop.b], reserve_mm: -1_000)
     expect shop.director.add_roll("rag", 610, 1_000).json_at("reprints") == "[]"
 
@@ -159,7 +159,7 @@ test "a row that only fits after a later one's reprint isn't left waiting" {
     // This row's reprint will use up the stub, but for now the reserve is 0.
     _ = director.grant(awa, 10)
     later = awa.order([(80, 10)], "rag").text_at("rows.0.id")
-    _ = director.correct_roll(awkward.stub, 20)
+    _ = director.correct_length(awkward.stub, 20)
     _ = director.grant(modibo, 270)
     _ = director.spoil(later, "shop")
     expect director.waiting() == [awkward.id, later]
@@ -180,8 +180,8 @@ test "a row that could be made waits for a request that brings paper, of whateve
     row = director.spoil_awkward_row(awa, "rag")
 
     for reply in [
-      director.correct_roll(row.stub, 0),
-      director.correct_roll(gloss, 1_000),
+      director.correct_length(row.stub, 0),
+      director.correct_length(gloss, 1_000),
       director.correct_width(gloss, 610),
       director.correct_width(gloss, 600),
       director.grant(awa, 100),
@@ -191,13 +191,13 @@ test "a row that could be made waits for a request that brings paper, of whateve
 
     expect repeater.add_roll("gloss", 610, 1).body == added.body
     expect director.grant(awa, -101).text_at("error") == "already_spent"
-    expect director.correct_roll("nothing", 1).status() == 404
+    expect director.correct_length("nothing", 1).status() == 404
     expect awa.add_roll("rag", 610, 1_000).status() == 403
     expect director.waiting() == [row.id]
 
     brought = match each(0..4) {
       0 => director.add_roll("gloss", 610, 0)
-      1 => director.correct_roll(gloss, 1_001)
+      1 => director.correct_length(gloss, 1_001)
       2 => director.correct_width(gloss, 601)
       else => director.grant(awa, -1)
     }
@@ -208,7 +208,7 @@ test "a row that could be made waits for a request that brings paper, of whateve
 
 test "an order, a grant and the printer can't come between new paper and its reprints" {
   with_server(() => {
-    shop = open_shop()
+    shop = open_with_two_waiting()
     statuses = simulate(only: [], () => tasks.map_index(4, at => match at {
       0 => shop.director.add_roll("rag", 610, 1_000).status()
       1 => shop.modibo.order([(600, 700)], "rag").status()
@@ -223,7 +223,7 @@ test "an order, a grant and the printer can't come between new paper and its rep
 
 test "whatever fails, paper and its reprints are saved together, and a retry makes them once" {
   with_server(() => {
-    shop = open_shop()
+    shop = open_with_two_waiting()
     director = shop.director.with_key("more rag")
     first = simulate(() => director.add_roll("rag", 610, 1_000))
     power_loss()
@@ -244,7 +244,7 @@ test "whatever fails, paper and its reprints are saved together, and a retry mak
 
 test "an order can't come between a wider roll and its reprints" {
   with_server(() => {
-    shop = open_shop()
+    shop = open_with_two_waiting()
     narrow = shop.add_narrow_roll()
     statuses = simulate(only: [], () => tasks.map_index(2, at => match at {
       0 => shop.director.correct_width(narrow, 610).status()
@@ -258,7 +258,7 @@ test "an order can't come between a wider roll and its reprints" {
 
 test "whatever fails, a width and its reprints are saved together, and a retry makes them once" {
   with_server(() => {
-    shop = open_shop()
+    shop = open_with_two_waiting()
     narrow = shop.add_narrow_roll()
     director = shop.director.with_key("wider")
     first = simulate(() => director.correct_width(narrow, 610))

@@ -32,13 +32,13 @@ fn set_up_photographer(name: Str) -> Customer {
     _ = director.client.post("/rows/{row}/spoil", `{"cause":"shop","note":"a"}`)
   }
 
-  _ = director.correct_roll(roll, 10_000)
+  _ = director.correct_length(roll, 10_000)
   _ = director.correct_width(roll, 620)
   _ = director.grant(photographer, 1_210)
 
   // The printer asks for one reprint and gets it, and another is left waiting.
   awkward = director.spoil_awkward_row(photographer, "{name} silk")
-  _ = director.correct_roll(awkward.stub, 0)
+  _ = director.correct_length(awkward.stub, 0)
   _ = director.ask_for(awkward.id)
   _ = director.add_roll("{name} rag", 610, 210)
   _ = director.spoil(photographer.order([(600, 210)], "{name} rag").text_at("rows.0.id"), "shop")

@@ -9,7 +9,7 @@ import server/verbs { Verbs }
 import ./access
 import ./layouts { LeftOutView, PlannedRowView, RowView }
 import ./lemmas/ranks
-import ./paging { Page, Wanted }
+import ./paging { Page, PageQuery }
 import ./paper { PaperName, Side, paper_type }
 import ./planning { Layout, LeftOut }
 import ./reprints
@@ -168,11 +168,11 @@ fn view_for(caller: SignedIn<Text>, state: State, id: Str) -> OrderView {
   order
 }
 
-fn list(caller: SignedIn<Text>, request: Request, id: Str, wanted: Wanted) -> Page<OrderView> {
+fn list(caller: SignedIn<Text>, request: Request, id: Str, wanted: PageQuery) -> Page<OrderView> {
   database.read(request, state => list_for(caller, state, id, wanted))
 }
 
-fn list_for(caller: SignedIn<Text>, state: State, id: Str, wanted: Wanted) -> Page<OrderView> {
+fn list_for(caller: SignedIn<Text>, state: State, id: Str, wanted: PageQuery) -> Page<OrderView> {
   access.check_may_see(caller, id)
   orders = state.orders.all_with_key(it => it.exhibitor, id)
   paging.reply(orders.page(wanted.from, wanted.limit, (order_id, _) => view(state, order_id)))

@@ -3,7 +3,7 @@
 part of orders
 
 // Each route that shows orders to photographers. Add a case for a new one.
-pub type Asked = order(id: Text) | orders_of(exhibitor: Text, wanted: Wanted) | cancel(id: Text)
+pub type Asked = order(id: Text) | orders_of(exhibitor: Text, wanted: PageQuery) | cancel(id: Text)
 
 type Outcome = shown(OrderView) | listed(Page<OrderView>) | refused(error.Error)
 

@@ -6,7 +6,7 @@ import server/store
 import server/verbs { Verbs }
 import ./access { Printer }
 import ./layouts { RowView }
-import ./paging { Page, Wanted }
+import ./paging { Page, PageQuery }
 import ./state { RowIndexes, State, database }
 
 // For the routes that call `print_through`, which may have a whole roll's rows to mark.
@@ -19,11 +19,11 @@ pub fn add_routes(edit router: http.Router<Text>) {
 }
 
 // The cutting list, printed or not.
-fn list_rows(_: Printer, request: Request, id: Str, wanted: Wanted) -> Page<RowView> {
+fn list_rows(_: Printer, request: Request, id: Str, wanted: PageQuery) -> Page<RowView> {
   database.read(request, state => page_of_rows(state, it => it.roll, id, wanted))
 }
 
-fn list_queue(_: Printer, request: Request, id: Str, wanted: Wanted) -> Page<RowView> {
+fn list_queue(_: Printer, request: Request, id: Str, wanted: PageQuery) -> Page<RowView> {
   database.read(request, state => page_of_rows(state, it => it.queue, id, wanted))
 }
 
@@ -33,7 +33,7 @@ fn page_of_rows(
   state: State,
   by_roll: pure fn(RowIndexes) -> store.Index<Text>,
   roll: Str,
-  wanted: Wanted,
+  wanted: PageQuery,
 ) -> Page<RowView> {
   if not state.rolls.has(roll) { fail error.not_found() }
   rows = state.rows.all_with_key(by_roll, roll)

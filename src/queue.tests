@@ -23,7 +23,7 @@ test "a printed row leaves the queue, and stays on the cutting list" {
     shop.expect_queue([(shop.b, 500), (shop.c, 900)], printed_mm: 500, used_mm: 1_450)
     expect column(shop.cutting_list(), "items", "is_printed") == ["true", "false", "false"]
     expect shop.awa.client.get("/orders/{shop.awas}").json_at("rows.0") == printed.json_at("rows.0")
-    expect shop.director.correct_roll(shop.rag, 3_001).int_at("printed_mm") == 500
+    expect shop.director.correct_length(shop.rag, 3_001).int_at("printed_mm") == 500
   })
 }
 

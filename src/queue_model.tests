@@ -3,7 +3,7 @@
 import json { Json }
 import random
 import server/scenarios
-import ./scenes { Person, column, exhibitor, signed_in, with_server }
+import ./scenes { Person, WantedPrint, column, exhibitor, order_body, signed_in, with_server }
 
 with scenarios
 
@@ -84,41 +84,40 @@ fn Model.correct_width(edit self, roll: Int, width_mm: Int) -> Bool {
   true
 }
 
-data Wanted is Json { paper: Text, width_mm: Int, height_mm: Int }
 data Shown is Json { id: Text, order: Text, start_mm: Int, length_mm: Int, is_printed: Bool }
 data Listed is Json { items: List<Shown> }
 
-data Shop { director: Person, people: List<Person>, rolls: List<Text>, orders: List<Text> = [] }
+// The real server, with its ids for the rolls and the orders.
+data Server { director: Person, people: List<Person>, rolls: List<Text>, orders: List<Text> = [] }
 
-fn Shop.listed(self, roll: Int, list: Str) -> List<Shown> {
+fn Server.listed(self, roll: Int, list: Str) -> List<Shown> {
   json.decode<Listed>(@director.client.get("/rolls/{@rolls[roll]}/{list}?limit=200").body).items
 }
 
-fn Shop.row_id(self, model: Model, at: Int) -> Text {
+fn Server.row_id(self, model: Model, at: Int) -> Text {
   roll = model.rows[at].roll
   @listed(roll, "rows")[model.rows[..at].count(row => row.roll == roll)].id
 }
 
 // Orders one or two prints on each paper, or as many of those as there's room for.
-fn Shop.order(edit self, edit model: Model, edit rng: random.Rng) {
+fn Server.order(edit self, edit model: Model, edit rng: random.Rng) {
   (person, order) = (rng.below(2), model.owners.size)
   model.owners.push(person)
-  var prints = List<Wanted>()
+  var prints = List<WantedPrint>()
   for roll, paper in papers {
     (width_mm, length_mm) = (model.roll_widths[roll], 100 * (1 + rng.below(3)))
     for _ in 0..=rng.below(2) {
       if length_mm > min(model.left_mm(person), model.room_mm(roll)) { break }
       model.rows.push(Row { roll, order, width_mm, length_mm })
-      prints.push(Wanted { paper, width_mm, height_mm: length_mm })
+      prints.push(WantedPrint { paper, width_mm, height_mm: length_mm })
     }
   }
 
   if prints.is_empty() { return model.owners.truncate(order) }
-  body = json.object().put("prints", prints).finish()
-  @orders.push(@people[person].client.post("/orders", body).text_at("id"))
+  @orders.push(@people[person].client.post("/orders", order_body(prints)).text_at("id"))
 }
 
-fn Shop.take_step(edit self, edit model: Model, edit rng: random.Rng) {
+fn Server.take_step(edit self, edit model: Model, edit rng: random.Rng) {
   kind = rng.below(12)
   if kind < 4 or model.rows.is_empty() { return @order(edit model, edit rng) }
 
@@ -149,7 +148,7 @@ fn Shop.take_step(edit self, edit model: Model, edit rng: random.Rng) {
   }
 }
 
-fn Shop.expect_matches(self, model: Model) {
+fn Server.expect_matches(self, model: Model) {
   stock = @director.client.get("/rolls")
   for roll in 0..papers.size {
     (rows, shown) = (model.on(roll), @listed(roll, "rows"))
@@ -178,10 +177,10 @@ test "printing, spoiling, cancelling and correcting widths agree with a plain mo
     director = signed_in("director")
     rolls = [0, 1].map(at => director.add_roll(papers[at], 610, roll_lengths[at]).text_at("id"))
     people = ["awa", "modibo"].map(name => exhibitor(name, share_mm))
-    var shop = Shop { director, people, rolls }, model = Model {}, rng = random.new(seed)
+    var server = Server { director, people, rolls }, model = Model {}, rng = random.new(seed)
     for _ in 0..36 {
-      shop.take_step(edit model, edit rng)
-      shop.expect_matches(model)
+      server.take_step(edit model, edit rng)
+      server.expect_matches(model)
     }
   })
 }

@@ -6,7 +6,7 @@ import server/saved_state { Tx }
 import server/verbs { Verbs }
 import ./access { Printer }
 import ./layouts { RowView }
-import ./paging { Page, Wanted }
+import ./paging { Page, PageQuery }
 import ./planning { times_placed }
 import ./queue
 import ./strips { Print }
@@ -181,7 +181,7 @@ fn outcome(state: State, id: Str, reprints: [Text]) -> Response {
   http.json_of(200, Outcome { row: layouts.saved_row_view(state, id), reprints: views })
 }
 
-fn list_waiting(_: Printer, request: Request, wanted: Wanted) -> Page<RowView> {
+fn list_waiting(_: Printer, request: Request, wanted: PageQuery) -> Page<RowView> {
   database.read(request, state => {
     rows = state.rows.all_with_key(it => it.status, Status.awaiting_reprint.name)
     paging.reply(rows.page(wanted.from, wanted.limit, layouts.row_view))

@@ -68,10 +68,10 @@ test "a roll that turns out short costs the reserve, and takes no rows past its 
     roll = director.add_roll("matte", 610, 1_500).text_at("id")
     awa = exhibitor("awa", 1_000)
     row = awa.order([(600, 400)]).text_at("rows.0.id")
-    expect awa.correct_roll(roll, 9_000).status() == 403
-    expect director.correct_roll(roll, 399).text_at("error") == "already_used"
+    expect awa.correct_length(roll, 9_000).status() == 403
+    expect director.correct_length(roll, 399).text_at("error") == "already_used"
 
-    expect director.correct_roll(roll, 850).int_at("left_mm") == 450
+    expect director.correct_length(roll, 850).int_at("left_mm") == 450
     expect director.reserve_mm() == -150 and awa.left_mm() == 600
     expect awa.order([(600, 451)]).text_at("left_out.0.reason") == "out_of_paper"
 

@@ -58,12 +58,13 @@ pub fn exhibitor(name: Str, share_mm: Int) -> Person {
   person
 }
 
-data Wanted is Json { paper: Text, width_mm: Int, height_mm: Int }
+pub data WantedPrint is Json { paper: Text, width_mm: Int, height_mm: Int }
+
+pub fn order_body(prints: [WantedPrint]) -> Text { json.object().put("prints", prints).finish() }
 
 // The body of an order for prints of these widths and heights, with no borders.
 pub fn list_of(sizes: [(Int, Int)], paper: Str = "matte") -> Text {
-  prints = sizes.map(((width_mm, height_mm)) => Wanted { paper, width_mm, height_mm })
-  json.object().put("prints", prints).finish()
+  order_body(sizes.map(((width_mm, height_mm)) => WantedPrint { paper, width_mm, height_mm }))
 }
 
 pub fn Person.order(self, sizes: [(Int, Int)], paper: Str = "matte") -> Reply {
@@ -72,7 +73,7 @@ pub fn Person.order(self, sizes: [(Int, Int)], paper: Str = "matte") -> Reply {
 
 pub fn Person.cancel(self, order: Str) -> Reply { @client.post("/orders/{order}/cancel", "") }
 
-pub fn Person.correct_roll(self, roll: Str, length_mm: Int) -> Reply {
+pub fn Person.correct_length(self, roll: Str, length_mm: Int) -> Reply {
   @client.put("/rolls/{roll}/length", json.object().put("length_mm", length_mm).finish())
 }
 

@@ -6,24 +6,24 @@ import ./scenes { Person, column, exhibitor, hire, list_of, with_server }
 with scenarios
 
 // One rag roll was entered as 610 wide and 3,000 long. Awa has 2,000, so the reserve is 1,000.
-data Shop { curator: Person, awa: Person, rag: Text }
+data OneRoll { curator: Person, awa: Person, rag: Text }
 
-fn open_shop() -> Shop {
+fn open_with_one_roll() -> OneRoll {
   curator = hire("kadi", "curator")
   rag = curator.add_roll("rag", 610, 3_000).text_at("id")
-  Shop { curator, awa: exhibitor("awa", 2_000), rag }
+  OneRoll { curator, awa: exhibitor("awa", 2_000), rag }
 }
 
-fn Shop.correct(self, width_mm: Int) -> Reply { @curator.correct_width(@rag, width_mm) }
-fn Shop.order(self, sizes: [(Int, Int)]) -> Reply { @awa.order(sizes, "rag") }
-fn Shop.rolls(self) -> Reply { @awa.client.get("/rolls") }
-fn Shop.queue(self) -> Reply { @curator.client.get("/rolls/{@rag}/queue") }
+fn OneRoll.correct(self, width_mm: Int) -> Reply { @curator.correct_width(@rag, width_mm) }
+fn OneRoll.order(self, sizes: [(Int, Int)]) -> Reply { @awa.order(sizes, "rag") }
+fn OneRoll.rolls(self) -> Reply { @awa.client.get("/rolls") }
+fn OneRoll.queue(self) -> Reply { @curator.client.get("/rolls/{@rag}/queue") }
 
-fn Shop.preview(self, sizes: [(Int, Int)]) -> Reply {
+fn OneRoll.preview(self, sizes: [(Int, Int)]) -> Reply {
   @awa.client.post("/previews", list_of(sizes, "rag"))
 }
 
-fn Shop.is_unchanged(self, order: Reply) -> Bool {
+fn OneRoll.is_unchanged(self, order: Reply) -> Bool {
   @awa.client.get("/orders/{order.text_at("id")}").body == order.body
 }
 
@@ -31,7 +31,7 @@ const pair: List<(Int, Int)> = [(500, 700), (500, 700)]
 
 test "a wider roll holds two prints in one row" {
   with_server(() => {
-    shop = open_shop()
+    shop = open_with_one_roll()
     narrow = shop.preview(pair)
     expect narrow.int_at("rows.size") == 2 and narrow.int_at("charge_mm") == 1_400
 
@@ -40,7 +40,7 @@ test "a wider roll holds two prints in one row" {
     expect corrected.text_at("paper") == "rag" and corrected.int_at("width_mm") == 1_118
     expect corrected.int_at("length_mm") == 3_000 and corrected.int_at("used_mm") == 0
     expect corrected.json_at("reprints") == "[]"
-    expect corrected.body == shop.curator.correct_roll(shop.rag, 3_000).body
+    expect corrected.body == shop.curator.correct_length(shop.rag, 3_000).body
 
     wide = shop.preview(pair)
     expect wide.int_at("rows.size") == 1 and wide.int_at("charge_mm") == 700
@@ -50,7 +50,7 @@ test "a wider roll holds two prints in one row" {
 
 test "a print that was too wide can be ordered on the wider roll" {
   with_server(() => {
-    shop = open_shop()
+    shop = open_with_one_roll()
     refused = shop.order([(800, 900)])
     expect refused.status() == 409 and refused.text_at("error") == "nothing_fits"
     expect refused.text_at("left_out.0.reason") == "too_wide"
@@ -64,7 +64,7 @@ test "a print that was too wide can be ordered on the wider roll" {
 
 test "an order keeps its layout on a wider roll, until it's cancelled and placed again" {
   with_server(() => {
-    shop = open_shop()
+    shop = open_with_one_roll()
     order = shop.order(pair)
     queue = shop.queue()
     expect order.int_at("charge_mm") == 1_400 and column(queue, "items", "start_mm") == ["0", "700"]
@@ -86,7 +86,7 @@ test "an order keeps its layout on a wider roll, until it's cancelled and placed
 
 test "a print that was left out isn't tried again" {
   with_server(() => {
-    shop = open_shop()
+    shop = open_with_one_roll()
     order = shop.order([(800, 900), (500, 700)])
     expect column(order, "left_out", "reason") == ["too_wide"]
     expect shop.correct(1_118).status() == 200 and shop.is_unchanged(order)
@@ -95,7 +95,7 @@ test "a print that was left out isn't tried again" {
 
 test "a narrower roll keeps its rows, and later ones are laid out for it" {
   with_server(() => {
-    shop = open_shop()
+    shop = open_with_one_roll()
     order = shop.order([(400, 700)])
     expect order.int_at("rows.0.prints.0.across_mm") == 400 and order.int_at("charge_mm") == 700
     expect shop.preview([(400, 600)]).int_at("charge_mm") == 400
@@ -109,7 +109,7 @@ test "a narrower roll keeps its rows, and later ones are laid out for it" {
 
 test "a row goes on the roll that's now the narrowest" {
   with_server(() => {
-    shop = open_shop()
+    shop = open_with_one_roll()
     second = shop.curator.add_roll("rag", 900, 3_000).text_at("id")
     expect column(shop.preview([(600, 500)]), "rows", "roll") == [shop.rag]
     _ = shop.correct(1_118)
@@ -119,7 +119,7 @@ test "a row goes on the roll that's now the narrowest" {
 
 test "only a curator corrects a width, to one that a new roll could have" {
   with_server(() => {
-    shop = open_shop()
+    shop = open_with_one_roll()
     at_start = shop.rolls()
     for person in [shop.awa, hire("moussa", "printer")] {
       expect person.correct_width(shop.rag, 1_118).status() == 403
@@ -139,7 +139,7 @@ test "only a curator corrects a width, to one that a new roll could have" {
 
 test "a roll can't be made narrower than its widest row, until that's printed" {
   with_server(() => {
-    shop = open_shop()
+    shop = open_with_one_roll()
 
     // The middle row is two prints that each take 250 across with their borders.
     print = `{"paper":"rag","width_mm":230,"height_mm":680,"border_mm":10}`
@@ -168,7 +168,7 @@ test "a roll can't be made narrower than its widest row, until that's printed" {
 
 test "neither a withdrawn row nor one on another roll keeps a roll wide" {
   with_server(() => {
-    shop = open_shop()
+    shop = open_with_one_roll()
     _ = shop.curator.add_roll("rag", 900, 3_000)
     expect shop.order([(800, 900)]).status() == 201
     order = shop.order([(600, 500)])
@@ -181,7 +181,7 @@ test "neither a withdrawn row nor one on another roll keeps a roll wide" {
 
 test "if an order races a narrowing, one of them is refused" {
   with_server(() => {
-    shop = open_shop()
+    shop = open_with_one_roll()
     statuses = simulate(only: [], () => tasks.map_index(2, at => match at {
       0 => shop.order([(600, 500)]).status()
       else => shop.correct(430).status()
@@ -195,12 +195,13 @@ test "if an order races a narrowing, one of them is refused" {
 }
 
 // A 610 roll was entered as 1,118 wide, and Awa's order is one row that's 1,000 across.
-data Mistake { shop: Shop, printer: Person, modibo: Person, order: Reply, row: Text }
+data Mistake { shop: OneRoll, printer: Person, modibo: Person, order: Reply, row: Text }
 
 fn enter_too_wide() -> Mistake {
   (curator, printer) = (hire("kadi", "curator"), hire("moussa", "printer"))
   rag = curator.add_roll("rag", 1_118, 30_000).text_at("id")
-  (shop, modibo) = (Shop { curator, awa: exhibitor("awa", 2_000), rag }, exhibitor("modibo", 2_000))
+  (shop, modibo) =
+    (OneRoll { curator, awa: exhibitor("awa", 2_000), rag }, exhibitor("modibo", 2_000))
   order = shop.order(pair)
   expect column(order, "rows", "length_mm") == ["700"] and curator.reserve_mm() == 26_000
   Mistake { shop, printer, modibo, order, row: order.text_at("rows.0.id") }
@@ -255,7 +256,7 @@ test "a wide reprint keeps a roll from being narrowed until it's printed too" {
 
 test "a reprint waits if its print is too wide for the narrowed roll, until a roll holds it" {
   with_server(() => {
-    shop = open_shop()
+    shop = open_with_one_roll()
     row = shop.order([(600, 500)]).text_at("rows.0.id")
     expect shop.curator.print(row).status() == 200 and shop.correct(430).status() == 200
     expect shop.curator.spoil(row, "shop").json_at("reprints") == "[]"
