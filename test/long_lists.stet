@@ -1,9 +1,5 @@
 // Orders 200 prints from the built server, in the lists that are slowest to lay out on a few rolls.
-import exec
-import json { Json }
-import ./serving { Order, Person, Print, Roll, Saved, enter, start }
-
-const max_prints = 200
+import ./serving { Person, Print, enter, list_of, max_prints, start, stop }
 
 // Orders the sizes in turn, from new rolls of these widths and lengths. Returns the charge.
 fn order(
@@ -13,23 +9,13 @@ fn order(
   sizes: [(Int, Int)],
   share_mm: Int,
 ) -> Int {
-  for (width_mm, length_mm) in rolls {
-    _ = director.api.post_json<Saved>("/rolls", json.encode(Roll { paper, width_mm, length_mm }))
-  }
-
-  exhibitor = enter("/join", paper)
-  grant = json.object().put("length_mm", share_mm).finish()
-  _ = director.api.post_json<Saved>("/exhibitors/{exhibitor.id}/grants", grant)
+  for (width_mm, length_mm) in rolls { _ = director.add_roll(paper, width_mm, length_mm) }
   prints = List.filled_by(max_prints, at => {
     (width_mm, height_mm) = sizes[at % sizes.size]
     Print { title: "", paper, width_mm, height_mm, border_mm: 0 }
   })
 
-  began = Clock.monotonic()
-  placed = exhibitor.api.post_json<Order>("/orders", json.object().put("prints", prints).finish())
-  accepted = placed.rows.sum(row => row.prints.size)
-  Console.print("{paper}: {accepted} prints, {placed.charge_mm} mm, {Clock.monotonic() - began}")
-  placed.charge_mm
+  director.add_exhibitor(paper, share_mm).timed_order(paper, list_of(prints)).charge_mm
 }
 
 fn main() {
@@ -46,5 +32,5 @@ fn main() {
   _ = order(director, "cards", roll_ends, [(114, 179), (118, 232), (127, 85)], 3_800)
   alike = List.filled_by(24, at => (130 + at * 37 % 110, 110 + at * 53 % 130))
   _ = order(director, "alike", roll_ends, alike, 5_000)
-  if exec.stop(server, :term, 10s) is not :exited(0) { panic("the server didn't stop cleanly") }
+  stop(server)
 }

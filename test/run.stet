@@ -3,71 +3,54 @@
 import exec
 import json { Json }
 import random
-import ./serving { Order, Outcome, Print, Roll, Saved, enter, start }
-
-const max_rolls = 1_000
-const max_prints = 200
+import ./serving {
+  Order, Person, enter, list_of, max_length_mm, max_prints, max_rolls, print_of, prints_in, start,
+  stop,
+}
 
 data Allowance is Json { charged_mm: Int }
 
 // Each paper is hard on the planner in its own way.
-fn stock() -> List<Roll> {
-  var rolls: List<Roll> = [
-    Roll { paper: "plain", width_mm: 1_118, length_mm: 10_000_000 },
-    Roll { paper: "huge", width_mm: 100_000, length_mm: 10_000_000 },
-  ]
+fn stock(curator: Person) {
+  _ = curator.add_roll("plain", 1_118, max_length_mm)
+  _ = curator.add_roll("huge", 100_000, max_length_mm)
+  for i in 0..5 { _ = curator.add_roll("scarce", 1_000 + i, 600) }
 
-  for i in 0..5 {
-    rolls.push(Roll { paper: "scarce", width_mm: 1_000 + i, length_mm: 600 })
-  }
-
-  while rolls.size < max_rolls {
-    rolls.push(Roll { paper: "ends", width_mm: 300 + rolls.size, length_mm: 700 })
-  }
-
-  rolls
+  // The rest of the rolls, after those seven.
+  for i in 7..max_rolls { _ = curator.add_roll("ends", 300 + i, 700) }
 }
 
 fn longest_list(paper: Str) -> Text {
   var rng = random.new(1)
   prints = List.filled_by(max_prints, _ => {
     (width_mm, height_mm) = (200 + rng.below(300), 200 + rng.below(400))
-    Print { title: "é".repeat(100), paper, width_mm, height_mm, border_mm: 5 }
+    print_of(paper, width_mm, height_mm, border_mm: 5)
   })
 
-  json.object().put("prints", prints).finish()
+  list_of(prints)
 }
 
 fn main() {
   var server = start()
-  (director, awa) = (enter("/login", "director"), enter("/join", "awa"))
-  for roll in stock() {
-    _ = director.api.post_json<Saved>("/rolls", json.encode(roll))
-  }
-
-  _ = director.api.post_json<Saved>("/exhibitors/{awa.id}/grants", `{"length_mm":10000000}`)
+  director = enter("/login", "director")
+  stock(director)
+  awa = director.add_exhibitor("awa", max_length_mm)
 
   var orders = List<Order>()
   for paper in ["plain", "huge", "scarce", "ends"] {
-    began = Clock.monotonic()
-    order = awa.api.post_json<Order>("/orders", longest_list(paper))
-    accepted = order.rows.sum(row => row.prints.size)
-    Console.print("{paper}: {accepted} prints, {order.charge_mm} mm, {Clock.monotonic() - began}")
+    order = awa.timed_order(paper, longest_list(paper))
     if order.charge_mm != order.rows.sum(row => row.length_mm) { panic("the charge is wrong") }
-    if paper != "scarce" and accepted != max_prints { panic("a print is left out") }
+    if paper != "scarce" and prints_in(order.rows) != max_prints { panic("a print is left out") }
     orders.push(order)
   }
 
   // Most of this list is over the allowance, and each such print is tried again at every step.
-  seydou = enter("/join", "seydou")
-  _ = director.api.post_json<Saved>("/exhibitors/{seydou.id}/grants", `{"length_mm":8000}`)
-  began = Clock.monotonic()
-  partial = seydou.api.post_json<Order>("/orders", longest_list("ends"))
-  Console.print("ends, on a small allowance: {partial.charge_mm} mm, {Clock.monotonic() - began}")
+  seydou = director.add_exhibitor("seydou", 8_000)
+  partial = seydou.timed_order("ends, on a small allowance", longest_list("ends"))
   if not (7_500 <= partial.charge_mm <= 8_000) { panic("the allowance isn't used as it should be") }
 
   crowded = orders[1].rows[0]
-  outcome = director.api.post_json<Outcome>("/rows/{crowded.id}/spoil", `{"cause":"shop"}`)
+  outcome = director.blame_shop(crowded.id)
   if outcome.reprints.flat_map(row => row.prints) != crowded.prints { panic("the reprint differs") }
   orders[1].rows[0].is_printed = true
 
@@ -80,5 +63,5 @@ fn main() {
 
   charged_mm = awa.api.get_json<Allowance>("/exhibitors/{awa.id}").charged_mm
   if charged_mm != orders.sum(order => order.charge_mm) { panic("the allowance is wrong") }
-  if exec.stop(server, :term, 10s) is not :exited(0) { panic("the server didn't stop cleanly") }
+  stop(server)
 }

@@ -3,7 +3,7 @@
 import exec
 import io
 import json { Json }
-import ./serving { Listed, Order, Row, enter, start }
+import ./serving { Listed, Order, Row, enter, start, stop }
 
 data Stock is Json { id: Text, used_mm: Int, printed_mm: Int }
 data Allowance is Json { left_mm: Int }
@@ -29,10 +29,7 @@ fn main() {
     panic("an old order is cancelled")
   }
 
-  order = awa.api.post_json<Order>(
-    "/orders",
-    `{"prints":[{"paper":"rag","width_mm":600,"height_mm":300}]}`,
-  )
+  order = awa.order(`{"prints":[{"paper":"rag","width_mm":600,"height_mm":300}]}`)
   if order.rows[0].start_mm != 1_450 or order.rows[0].is_printed { panic("the new row is wrong") }
 
   // Old and new rows are still told apart when they're read from one journal.
@@ -46,5 +43,5 @@ fn main() {
   }
 
   if awa.api.get_json<Listed<Stock>>("/rolls").items != [roll] { panic("the paper isn't back") }
-  if exec.stop(server, :term, 10s) is not :exited(0) { panic("the server didn't stop cleanly") }
+  stop(server)
 }

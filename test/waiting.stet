@@ -1,24 +1,20 @@
 // Brings paper to the built server while a thousand rows of ten prints wait, among the most rolls.
-import exec
-import json { Json }
+import json
 import web
-import ./serving { Listed, Order, Outcome, Person, Print, Roll, Row, Saved, enter, start }
+import ./serving {
+  Listed, Outcome, Person, Row, enter, full_list_of, prints_in, start, stop, timed,
+}
 
 const waiting_rows = 1_000
 const row_mm = 150
-
-fn add_roll(curator: Person, paper: Str, width_mm: Int, length_mm: Int) -> Text {
-  curator.api.post_json<Saved>("/rolls", json.encode(Roll { paper, width_mm, length_mm })).id
-}
 
 // Sends the request twice with one key, and expects the same reprints of that many prints.
 fn bring(curator: Person, method: Str, path: Url, body: Str, key: Str, prints: Int) {
   api = curator.with_key(key).api
   request = web.Request { method, body: :json(body) }
-  began = Clock.monotonic()
-  made = json.decode<Outcome>(api.request(path, request).body).reprints
-  Console.print("{key}: {made.size} new rows, {Clock.monotonic() - began}")
-  if made.sum(row => row.prints.size) != prints { panic("the wrong prints are made") }
+  (made, took) = timed(() => json.decode<Outcome>(api.request(path, request).body).reprints)
+  Console.print("{key}: {made.size} new rows, {took}")
+  if prints_in(made) != prints { panic("the wrong prints are made") }
 
   again = json.decode<Outcome>(api.request(path, request).body).reprints
   if again != made { panic("a retry gets another reply") }
@@ -26,38 +22,23 @@ fn bring(curator: Person, method: Str, path: Url, body: Str, key: Str, prints: I
 
 fn main() {
   server = start()
-  (director, awa) = (enter("/login", "director"), enter("/join", "awa"))
-  grants: Url = "/exhibitors/{awa.id}/grants"
+  director = enter("/login", "director")
 
   // Awa's orders use up the rag, and all of the other paper is hers too.
-  _ = add_roll(director, "rag", 1_100, waiting_rows * row_mm)
-  for _ in 0..994 { _ = add_roll(director, "matte", 610, 1_000) }
-  _ = director.api.post_json<Saved>(
-    grants,
-    json.object().put("length_mm", waiting_rows * row_mm + 994_000).finish(),
-  )
-  postcard = Print {
-    title: "é".repeat(100),
-    paper: "rag",
-    width_mm: 110,
-    height_mm: row_mm,
-    border_mm: 0,
-  }
-
-  list = json.object().put("prints", List.filled(200, postcard)).finish()
-  var rows = List<Row>()
-  while rows.size < waiting_rows { rows.append(awa.api.post_json<Order>("/orders", list).rows) }
+  _ = director.add_roll("rag", 1_100, waiting_rows * row_mm)
+  for _ in 0..994 { _ = director.add_roll("matte", 610, 1_000) }
+  awa = director.add_exhibitor("awa", waiting_rows * row_mm + 994_000)
+  rows = awa.order_rows(full_list_of("rag", 110, row_mm), waiting_rows)
 
   // The ends of these rolls hold nine prints, so each row is searched in full and still waits.
-  for _ in 0..3 { _ = add_roll(director, "rag", 330, row_mm) }
-  for row in rows {
-    _ = director.api.post_json<Outcome>("/rows/{row.id}/spoil", `{"cause":"shop"}`)
-  }
+  for _ in 0..3 { _ = director.add_roll("rag", 330, row_mm) }
+  for row in rows { _ = director.blame_shop(row.id) }
 
+  grants: Url = "/exhibitors/{awa.id}/grants"
   bring(director, "POST", grants, `{"length_mm":-994000}`, "negative-grant", prints: 0)
 
   // No roll holds a copy, so every row is laid out again.
-  narrow = add_roll(director, "rag", 610, 0)
+  narrow = director.add_roll("rag", 610, 0)
   bring(
     director,
     "PUT",
@@ -70,5 +51,5 @@ fn main() {
     panic("a row still waits")
   }
 
-  if exec.stop(server, :term, 10s) is not :exited(0) { panic("the server didn't stop cleanly") }
+  stop(server)
 }
