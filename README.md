@@ -1,23 +1,28 @@
 # Festival Print Allowance
 
-An HTTP service that shares a photography festival's printing paper among its exhibitors. A
-photographer sends a ranked list of prints. The service arranges them in rows across the rolls,
-turning them where that helps, accepts as many as the allowance covers, and charges the length of
-the cutting layout that it returns. Rows can be cancelled until they're printed, and those that the
-print shop spoils are reprinted from the reserve.
+This HTTP service shares a photography festival's scarce printing paper among its exhibitors.
+
+Curators record the rolls of paper, and grant each exhibitor an *allowance*, which is a length of roll.
+The paper that's in nobody's allowance is the *reserve*. A photographer sends a list of prints, with the
+most important first. The service arranges them in rows across the rolls, turning them where that helps,
+and accepts as many as the allowance covers. It returns a cutting layout, and charges just its length.
+Rows can be cancelled until they're printed, and those that the print shop spoils are reprinted from
+the reserve.
+
+SPEC.md is the owner's brief, NOTES.md has the rules that must always hold, and AGENTS.md is for whoever
+changes the code.
 
 ## Running it
+Build the service, and start it with a name and a password for its director:
 
     stet build
     DIRECTOR_NAME=director DIRECTOR_PASSWORD='a long password' tmp/main
 
-It listens on 127.0.0.1:8080 and keeps its data in data/. HOST, PORT and DATA change those, and HOSTS
-lists the names that it answers to. The two settings above make a director, who is a curator who can
-also dismiss curators. Nothing else makes one, and giving someone that role gets 403. Anyone who's
-already a director stays one, even if an earlier release let them be appointed. Starting with a new
-DIRECTOR_NAME adds another, and removes nobody.
+It listens on 127.0.0.1:8080 and keeps its data in data/. The settings HOST, PORT and DATA change those,
+and HOSTS lists the names that it answers to.
 
-In another shell:
+Then run this in another shell, which needs curl and Python. The director adds a roll and grants Awa
+1,000 mm, and she orders four prints. The shop spoils her first row, and she cancels the second.
 
     api() { curl -s "127.0.0.1:8080$2" -H "Authorization: Bearer $1" ${3:+--json "$3"}; echo; }
     field() { python3 -c "import json, sys; print(json.load(sys.stdin)$1)"; }
@@ -41,9 +46,18 @@ In another shell:
     api $AWA /orders/$(echo "$ORDER" | field "['id']")/cancel '{}'
     api $AWA /exhibitors/$AWA_ID    # has 560 mm left, since the second row wasn't printed
 
-## Routes
-Lengths are whole millimeters. Each role may do what the ones before it can: photographer, printer,
-curator, director. A field with a `?` is optional.
+## Using it
+### Roles
+The roles are photographer, printer, curator and director, and each may do what the ones before it can.
+Anyone may join as a photographer, and becomes an exhibitor with their first grant. Every member can
+see what's left of each roll, and so can tell how much paper an order took, though not whose it was.
+
+A director is a curator who can also dismiss curators. Only the two settings above make one, and giving
+someone that role gets 403. Anyone who's already a director stays one, even if an earlier release let
+them be appointed. Starting with a new DIRECTOR_NAME adds another, and removes nobody.
+
+### Routes
+Lengths are whole millimeters, and a field with a `?` is optional.
 
 | Route | Who | What it does |
 |-|-|-|
@@ -57,8 +71,8 @@ curator, director. A field with a `?` is optional.
 | `GET /exhibitors/:id` | its owner, printer | Shows `granted_mm`, `charged_mm` and `left_mm` |
 | `GET /exhibitors/:id/orders`, `…/grants` | its owner, printer | Lists them, from the oldest |
 | `GET /exhibitors`, `GET /reserve` | printer | Shows the allowances, or the reserve |
-| `GET /rolls/:id/rows` | printer | The roll's cutting list, printed or not |
-| `GET /rolls/:id/queue` | printer | The roll's unprinted rows, from its start |
+| `GET /rolls/:id/rows` | printer | Lists the roll's rows, printed or not |
+| `GET /rolls/:id/queue` | printer | Lists the roll's unprinted rows, from its start |
 | `POST /rows/:id/print` | printer | Marks it and every earlier row on its roll as printed, and returns the newly marked `rows` |
 | `POST /rows/:id/spoil` | printer | Takes `cause` (`shop` or `photographer`) and `note?`, and marks rows as printing does. The shop's are reprinted |
 | `GET /awaiting-reprint` | printer | Lists the spoiled rows that there wasn't paper for |
@@ -69,19 +83,39 @@ curator, director. A field with a `?` is optional.
 | `POST /exhibitors/:id/grants` | curator | Takes `length_mm` and `note?`, and moves it from the reserve to that member |
 | `GET /members`, `PUT /members/:id/role` | curator | Lists the accounts, or takes a `role` up to `curator` |
 
+### Orders and layouts
 A row begins `start_mm` along its `roll`, and is `length_mm` long. Each of its prints begins at that
 cut, `x_mm` from the left edge, and takes `across_mm` by `along_mm` with its border. A print is left
 out as `over_allowance`, `out_of_paper`, `too_wide` or `unknown_paper`. If all of them are, the order
 gets 409 `nothing_fits`.
 
+A print that's `too_wide`, on an `unknown_paper` or over the allowance even on its own changes neither
+the charge nor which of the others are accepted. If an allowance that's no limit buys a whole list for
+some charge, then any allowance of at least that charge buys it in the same layout, on the same rolls.
+
+### Printing
 A saved row has `is_printed`, and a roll's `printed_mm` is where its last printed row ends. The
 printer marks rows just before they go to the machine, and should print from that reply, since until
 then a row may move or be withdrawn. Rows that were saved before there was a queue count as printed.
 
+### Cancelling
 Cancelling withdraws all of an order's unprinted rows except reprints, or gets 409 `nothing_to_cancel`.
 Their ids then get 404, and their prints join `left_out` as `cancelled`, in rank order. Their length
 goes back to the owner's allowance and to the rolls, where later rows close up. The order stays listed,
 and its `cancelled` has `recorded_by` and `at`.
+
+### Reprints that wait for paper
+Waiting reprints have first call on paper. Adding a roll, correcting one to a greater length or width,
+a negative grant and cancelling each make every waiting reprint that can then be made, of any paper
+type, and are saved with those reprints or not at all. Rows are tried in the order of
+`GET /awaiting-reprint`. One that still can't be made keeps waiting, and doesn't hold up those after
+it. Nothing is set aside for it, so an order or a grant may take the paper that's left. The replies of
+the first three have the new rows in `reprints`, in the order made, and show a roll as it is after
+them. Cancelling shows only that order's.
+
+### Correcting a roll
+A roll can't be shortened to less than its `used_mm`, which counts its unprinted rows too. Trying gets
+409 `already_used`.
 
 Once a roll's width is corrected, previews, orders and reprints use the new one. The rows that it
 already has stay as they are, so a width that's less than an unprinted row takes, even a reprint, gets
@@ -98,27 +132,26 @@ a roll that was entered too wide:
 If a row was recorded as spoiled before the width was corrected, a copy that's just as wide is queued.
 Take the same steps with that copy. The reserve then pays for both the copy and its reprint.
 
-A roll can't be shortened to less than its `used_mm`, which counts its unprinted rows too. That also gets
-409 `already_used`.
+### Pages and retries
+Lists other than the rolls come in pages: pass the last page's `next` as `from`. A page has 50 items,
+unless you give a `limit` of 1 to 200.
 
-Waiting reprints have first call on paper. Adding a roll, correcting one to a greater length or width,
-a negative grant and cancelling each make every waiting reprint that can then be made, of any paper
-type, and are saved with those reprints or not at all. Rows are tried in the order of
-`GET /awaiting-reprint`. One that still can't be made keeps waiting, and doesn't hold up those after
-it. Nothing is set aside for it, so an order or a grant may take the paper that's left. The replies of
-the first three have the new rows in `reprints`, in the order made, and show a roll as it is after
-them. Cancelling shows only that order's.
+Send an `idempotency-key` header with an order, a cancel, a print, a roll or a grant, and a retry within
+a day gets the first reply and isn't done twice. If that reply was over 16 MiB, as for printing some
+30,000 rows at once, the retry gets 409 `already_done`.
 
-Lists other than the rolls come in pages: pass `limit`, and the last page's `next` as `from`. Send an
-`idempotency-key` header with an order, a cancel, a print, a roll or a grant, and a retry within a day
-gets the first reply and isn't done twice. If that reply was over 16 MiB, as for printing some 30,000
-rows at once, the retry gets 409 `already_done`.
+## Limits
+The festival may have 1,000 rolls. An order may have 200 prints, and each exhibitor may place 1,000
+orders, counting cancelled ones. A side may be 100 m, a border 10 m, and a roll or a grant 10 km. A title
+may have 200 bytes, and a note 1,000.
 
-The limits are 1,000 rolls, 200 prints in an order, 1,000 orders for each exhibitor (counting cancelled
-ones), 100 m for a side, 10 m for a border, and 10 km for a roll or a grant. A title may have 200
-bytes, and a note 1,000. A paper's name may have 80 characters (Unicode code points), counted as
-`GET /rolls` shows it: in lower case, and without spaces at either end. A few letters become two
-there, as "ß" becomes "ss".
+A paper's name may have 80 characters (Unicode code points), counted as `GET /rolls` shows it: in lower
+case, and without spaces at either end. A few letters become two there, as "ß" becomes "ss".
+
+One change can only hold so much. With 200,000 unprinted rows on a roll, cancelling, printing and
+spoiling get 413 and save nothing, though the printer can still mark the rows in parts. A cancel can also
+get 413 when very many prints lie behind it, even in few rows, as with 2,000 rows of 200 prints that have
+long titles.
 
 ## How good the layouts are
 If an order has up to ten prints on each paper, the service searches every arrangement, so the charge
@@ -128,8 +161,8 @@ also get the least length, however many there are and however they're ranked, if
 sizes and its widest roll isn't nearly finished. A size counts its border, and is the same when turned.
 
 Other lists get a good layout that may not be the shortest, and so may leave out a print that a better
-one would hold. This is how far over the least they were on one long roll, 610 to 1,524 mm wide. The
-worst excess that was measured is 8.4%.
+one would hold. The table shows how far over the least they were on one long roll, 610 to 1,524 mm wide.
+The worst excess that was measured is 8.4%.
 
 | Lists of 11 to 200 prints | How many | Average | Worst |
 |-|-|-|-|
@@ -140,10 +173,7 @@ worst excess that was measured is 8.4%.
 The last line is against a length that no layout can beat, since the least wasn't known. The excess on
 nearly finished rolls wasn't measured, and may be greater.
 
-A print that's `too_wide`, on an `unknown_paper` or over the allowance even on its own changes neither
-the charge nor which of the others are accepted. If an ample allowance buys a whole list for some charge,
-then any allowance of at least that charge buys it in the same layout, on the same rolls.
-
+## How long it takes
 An order of 200 prints on a few rolls takes 0.1 to 0.2 s. The slowest that a search found took 0.6 s, on
 rolls that were nearly finished. On a thousand such rolls it takes about 0.4 s, and a list that's made to
 be slow there can take several seconds.
@@ -154,13 +184,25 @@ finished rolls, and none quite fitted. Other requests may wait for it, and after
 saves nothing.
 
 Cancelling with 1,000 rows of ten prints behind takes about 50 ms, and printing them about 0.1 s. With
-100,000 rows of one print, each takes 3 or 4 s. With 200,000, cancelling, printing and spoiling get 413
-and save nothing, since one change can't hold that many. The printer can still mark them in parts. A
-cancel can also get 413 when very many prints lie behind it, even in few rows, as with 2,000 rows of 200
-prints that have long titles. Narrowing a roll looks at all of its unprinted rows, and takes about 0.6 s
-for 200,000.
+100,000 rows of one print, each takes 3 or 4 s. Narrowing a roll looks at all of its unprinted rows, and
+takes about 0.6 s for 200,000.
 
-## What's proved, and what isn't
+## What's proved, and what's only tested
+In short, the bookkeeping is proved, and the quality of a layout is only tested.
+
+- **It's proved** that no two saved prints overlap, that each fits its roll until it's printed, that an
+  order's charge is the length of its rows, that the reserve pays for reprints, and that no paper appears
+  or vanishes. It's also proved that the planner resizes no print and stays within the allowance, and that
+  a photographer who asks for someone else's order is refused.
+- **It's checked on every change** that the planner's rows fit their rolls, that nobody loses their place
+  in the queue, and that whoever stocks, grants, prints, spoils or cancels may do so. A change that fails
+  a check is refused, and the proofs of where prints lie rely on that.
+- **It's only tested** that a layout is short, that the right prints are accepted, that each route joins
+  its proved steps correctly, and that nothing is lost in a crash.
+
+`stet prove --thorough` checks the proofs, and `stet test --thorough --scripts` runs the tests. The rest
+of this page says exactly what each covers.
+
 ### Proved of the saved data, whichever route changes it
 These hold of a new service, and every change keeps them. The first two rely on checks that refuse a
 bad change, which are listed under "Checked on every change". Data that an earlier release saved isn't
@@ -238,6 +280,8 @@ It's no secret how much paper an order took, since every member can see what's l
   and grant. Only its owner or a curator cancels an order.
 
 ### Only tested
+The tests check these things, and no proof covers them:
+
 - That the charge is the least possible, and that each print is accepted if there's room for it. Lists
   of up to ten prints on a paper are compared with a separate search of every layout, on one roll or
   several, and so are lists of up to 200 prints of one or two sizes. Lists of up to six sizes are drawn
