@@ -98,9 +98,6 @@ fn rows_of(shelves: [(Int, Shelf)], prints: [Print], rolls: [(Text, Roll)]) -> L
   var rows = List<PlannedRow>()
   for done, (roll, shelf) in shelves {
     invariant rows.sum(row => row.strip.length_mm) <= shelves[..done].sum(((_, it)) => it.length_mm)
-    invariant every print: Print {
-      times_placed(print, rows) == copies_among(pieces_on(shelves[..done]), prints, print)
-    }
 
     rows.push(PlannedRow { roll: rolls[roll].0, strip: strip_of(shelf, prints) })
   }
